@@ -1,0 +1,21 @@
+# Notes
+
+## Open questions about the spec
+- **Does every letter sound different from each side?** D, N, R and U are their own mirror images,
+  so they touch the same two spots from either side. The notes belong to the glass, so those four
+  keep their chord, and only the cleaner's tone and place in the stereo picture differ.
+- **Who takes the point when both arrive at once?** Nobody. The chime still rings.
+- **Do blades meet in passing, or at rest?** No. Both blades lift off the glass after each letter
+  and land afresh for the next, even one that keeps its direction. At rest they stay off the glass.
+
+## Rules that must always hold
+1. Anyone who knows semaphore can read each figure, seen from its front, and gets the letters that
+   were written, in order.
+2. A note belongs to a spot on the glass, and the cleaners face each other, so one's right is the
+   other's left. Every letter is a chord of two different notes.
+3. The chime rings when two blades share a spot, and at no other time.
+4. Whoever arrived second takes the point, and no meeting is counted twice.
+5. Picture and sound agree beat for beat: what a panel shows is what's heard while it lasts.
+6. The figures only ever get pinker.
+7. A script with a mistake is refused with its place, and no file is touched. The script itself is
+   never overwritten.
