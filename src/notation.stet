@@ -1,0 +1,142 @@
+// Reads a script. README.md describes the notation.
+import ./glass { Side }
+import ./semaphore { Letter }
+
+// Time is counted in ticks, which are half beats.
+pub const ticks_per_beat = 2
+
+pub data Script { title: Text?, lines: List<Line> }
+
+pub data Line {
+  side: Side,
+  text: List<Char>,  // The words and their punctuation, without the marks.
+  signs: List<Sign>,
+  cue: Size,  // The sign that a reply comes in on. If it's past the last one, the reply waits.
+}
+
+pub data Sign {
+  letter: Letter,
+  pause: Size,  // Ticks of rest before it.
+  length: Length,
+  position: Size,  // Where it is in the line's text.
+}
+
+type Length = Size where it > 0
+
+pub table Problem | message: Str {
+  no_speaker      | "a line has to begin with in:, out:, title: or #"
+  second_title    | "the script already has a title"
+  no_sign         | "there's no sign for this character. Use the letters A to Z, and spell numbers out"
+  no_letters      | "this line has no letters to signal"
+  pause_at_end    | "this pause needs a letter after it. To hold a letter, put ~ right behind it"
+  nested_hurry    | "the last ( is still open"
+  unopened_hurry  | "this ) has no ("
+  unclosed_hurry  | "this ( is never closed"
+  second_cut      | "a line can only have one /"
+  nobody_cuts_in  | "nobody cuts in at this /, since the next line isn't the partner's"
+  no_lines        | "the script has no lines for in: or out:"
+}
+
+// Both numbers start at 1, and the column counts characters.
+pub data Mistake { line: Int, column: Int, problem: Problem }
+
+data Place { line: Int, column: Int }
+
+fn Place.mistake(self, problem: Problem) -> Mistake {
+  Mistake { line: @line, column: @column, problem }
+}
+
+pub fn parse(source: Str) -> Script {
+  var script = Script { title: none, lines: [] }
+  var open_cut: Place? = none
+  for index, row in source.trim_prefix("\u{feff}").lines() {
+    if row.is_blank() or row.trim().starts_with("#") { continue }
+    start = Place { line: index + 1, column: 1 }
+    (label, some(words)) = row.cut(':') else fail start.mistake(:no_speaker)
+
+    side: Side = match label.trim().lower_ascii() {
+      "in" => :inside
+      "out" => :outside
+      "title" => {
+        if script.title is not none { fail start.mistake(:second_title) }
+        script.title = words.trim()
+        continue
+      }
+      else => fail start.mistake(:no_speaker)
+    }
+
+    if open_cut is some(cut) and script.lines.last()?.side == side {
+      fail cut.mistake(:nobody_cuts_in)
+    }
+
+    var reader = LineReader {}
+    words_column = label.char_count() + 2
+    for offset, char in words.char_list() {
+      reader.read(char, Place { ..start, column: words_column + offset })
+    }
+
+    open_cut = reader.cut?.place
+    script.lines.push(reader.finish(side, start))
+  }
+
+  if open_cut is some(cut) { fail cut.mistake(:nobody_cuts_in) }
+  if script.lines.is_empty() { fail Mistake { line: 1, column: 1, problem: :no_lines } }
+
+  script
+}
+
+// What has been read of one line.
+type LineReader {
+  text: List<Char> = [],
+  signs: List<Sign> = [],
+  pause: Size = 0,            // The rest since the last letter.
+  held_pause: Place? = none,  // Where a ~ made that rest longer.
+  hurry: Place? = none,       // The ( that's open.
+  cut: Cut? = none,
+}
+
+data Cut { place: Place, sign: Size }
+
+// Punctuation appears in the captions, and takes no time.
+const punctuation = ".,;:!?'\"-‘’“”–—…"
+
+fn LineReader.read(edit self, char: Char, place: Place) {
+  step = if @hurry is none { ticks_per_beat } else { 1 }
+  is_in_word = @pause == 0 and not @signs.is_empty()
+
+  match char {
+    '~' if is_in_word => @signs[@signs.size - 1].length += step
+    '~' => {
+      @pause += step
+      @held_pause = place
+    }
+    '(' if @hurry is none => @hurry = place
+    '(' => fail place.mistake(:nested_hurry)
+    ')' if @hurry is none => fail place.mistake(:unopened_hurry)
+    ')' => @hurry = none
+    '/' if @cut is none => @cut = Cut { place, sign: @signs.size }
+    '/' => fail place.mistake(:second_cut)
+    ' ' | '\t' => {
+      if is_in_word { @pause = step }
+      if @text.last() is some(last) and last != ' ' { @text.push(' ') }
+    }
+    _ if punctuation.contains("{char}") => @text.push(char)
+    else => {
+      letter = Letter.from_char(char) else fail place.mistake(:no_sign)
+      @signs.push(Sign { letter, pause: @pause, length: step, position: @text.size })
+      @text.push(char)
+      @pause = 0
+      @held_pause = none
+    }
+  }
+}
+
+fn LineReader.finish(take self, side: Side, start: Place) -> Line {
+  if @hurry is some(place) { fail place.mistake(:unclosed_hurry) }
+  if @signs.is_empty() { fail start.mistake(:no_letters) }
+  if @held_pause is some(place) { fail place.mistake(:pause_at_end) }
+
+  if @text.last() == ' ' { _ = @text.pop() }
+  cue = @cut?.sign else (@signs.size - 1)
+  Line { side, text: @text, signs: @signs, cue }
+}

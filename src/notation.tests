@@ -1,0 +1,85 @@
+// Draws a line with a character for each tick.
+fn rhythm(words: Str) -> Text {
+  parse("in: {words}").lines[0].signs
+    .map(sign => ".".repeat(sign.pause) + sign.letter.capital() + "-".repeat(sign.length - 1))
+    .join("")
+}
+
+test "a letter takes a beat, and so does the gap between words" {
+  expect rhythm("Oh hi") == "O-H-..H-I-"
+  expect rhythm("  oh \t hi  ") == "O-H-..H-I-"
+}
+
+test "punctuation takes no time" { expect rhythm("“I’m — up!”") == "I-M-..U-P-" }
+
+test "brackets hurry letters, gaps and holds" {
+  expect rhythm("(oh hi) u") == "OH.HI..U-"
+  expect rhythm("o(h~)i") == "O-H-I-"
+}
+
+test "a tilde holds the letter or the pause before it" {
+  expect rhythm("o~~h?~") == "O-----H---"
+  expect rhythm("o ~h") == "O-....H-"
+  expect rhythm("o ~ h") == "O-....H-"
+  expect rhythm("~oh") == "..O-H-"
+  expect rhythm("(~)oh") == ".O-H-"
+}
+
+test "the cue is the letter after the slash, or else the last one" {
+  expect parse("in: oh /hi\nout: u").lines[0].cue == 2
+  expect parse("in: oh/ hi\nout: u").lines[0].cue == 2
+  expect parse("in: oh hi\nout: u").lines[0].cue == 3
+  expect parse("in: oh hi /\nout: u").lines[0].cue == 4
+}
+
+test "a script has a title, comments and two speakers" {
+  script = parse("\u{feff}# A note\r\nTitle: Floor 9: Tuesday\r\n\r\n OUT : (oh,)  /hi~! \r\nin: u")
+  expect script.title == "Floor 9: Tuesday"
+  expect script.lines.map(line => line.side) == [:outside, :inside]
+  expect script.lines[0].text == "oh, hi!".char_list()
+  expect script.lines[0].signs.map(sign => sign.position) == [0, 1, 4, 5]
+}
+
+test "each mistake is refused with its place" {
+  expect parse("hello") fails Mistake { line: 1, column: 1, problem: :no_speaker }
+  expect parse("\nboss: oi") fails Mistake { line: 2, column: 1, problem: :no_speaker }
+  expect parse("title: a\ntitle: b") fails Mistake { line: 2, column: 1, problem: :second_title }
+  expect parse("in: “café”") fails Mistake { line: 1, column: 9, problem: :no_sign }
+  expect parse("in: at 8") fails Mistake { line: 1, column: 8, problem: :no_sign }
+  expect parse("in: ~?") fails Mistake { line: 1, column: 1, problem: :no_letters }
+  expect parse("in: a ~") fails Mistake { line: 1, column: 7, problem: :pause_at_end }
+  expect parse("in: ((a))") fails Mistake { line: 1, column: 6, problem: :nested_hurry }
+  expect parse("in: a)") fails Mistake { line: 1, column: 6, problem: :unopened_hurry }
+  expect parse("in: a(b") fails Mistake { line: 1, column: 6, problem: :unclosed_hurry }
+  expect parse("in: /a/b") fails Mistake { line: 1, column: 7, problem: :second_cut }
+  expect parse("in: /a") fails Mistake { line: 1, column: 5, problem: :nobody_cuts_in }
+  expect parse("in: /a\nin: b") fails Mistake { line: 1, column: 5, problem: :nobody_cuts_in }
+  expect parse("# nothing") fails Mistake { line: 1, column: 1, problem: :no_lines }
+}
+
+table Piece | text: Str {
+  lower     | "a"
+  upper     | "Z"
+  space     | " "
+  dash      | "—"
+  hold      | "~"
+  hurried   | "(m~ u)"
+  open      | "("
+  close     | ")"
+  cut       | "/"
+}
+
+test "a line that's accepted has just the letters that were written" (pieces: List<Piece>) {
+  words = pieces.map(piece => piece.text).join("")
+  line = (parse("in:{words}\nout: u") catch _ { return }).lines[0]
+  written = words.char_list().filter(char => char is 'a'..='z' | 'A'..='Z')
+  expect line.signs.map(sign => line.text[sign.position]) == written
+  expect line.signs.map(sign => sign.letter.capital())
+    == written.map(char => "{char}".upper_ascii())
+}
+
+test "any text is read or refused" (before: Text, after: Text) {
+  _ = parse("{before}\nin: {after}") catch mistake {
+    expect mistake.line >= 1 and mistake.column >= 1
+  }
+}
