@@ -1,0 +1,41 @@
+// Draws the inside part and the outside one, with a character for each tick.
+fn lanes(source: Str) -> [Text; 2] {
+  parts = schedule(notation.parse(source))
+  [lane(parts.inside), lane(parts.outside)]
+}
+
+fn lane(part: Part) -> Text {
+  var text = ""
+  for stroke in part.strokes {
+    text = text.pad_end(stroke.start, '.')
+      + stroke.letter.capital().pad_end(stroke.end - stroke.start, '-')
+  }
+
+  text
+}
+
+test "a reply comes in half a beat behind the last letter" {
+  expect lanes("in: hi\nout: oh") == ["H-I-", "...O-H-"]
+  expect lanes("out: hi~~\nin: oh") == ["...O-H-", "H-I-----"]
+}
+
+test "a slash moves the reply to the letter after it" {
+  expect lanes("in: /mud\nout: suds") == ["M-U-D-", ".S-U-D-S-"]
+}
+
+test "a slash at the end makes the reply wait" {
+  expect lanes("in: hi~ /\nout: oh") == ["H-I---", "......O-H-"]
+}
+
+test "a hurried letter has gone by the time that the reply lands" {
+  expect lanes("in: (hi)\nout: oh") == ["HI", "..O-H-"]
+}
+
+test "a pause at the start delays the reply" {
+  expect lanes("in: /mud\nout: (~)us") == ["M-U-D-", "..U-S-"]
+}
+
+test "a cleaner finishes one line, and rests a beat, before the next" {
+  expect lanes("in: a\nin: b") == ["A-..B-", ""]
+  expect lanes("in: /long\nout: a\nin: b") == ["L-O-N-G-..B-", ".A-"]
+}
