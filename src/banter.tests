@@ -1,0 +1,37 @@
+// Scripts for tests, made from generated values.
+import ./duet { Panel }
+import ./notation
+import ./semaphore { Letter }
+import ./timing
+
+pub type Mark = plain | held | hurried | gap_before | short_pause_before
+pub data Turn { is_inside: Bool, first: (Letter, Mark), rest: List<(Letter, Mark)>, cut: u8? }
+
+// Every list of turns gives a valid script.
+pub fn script_of(turns: [Turn]) -> Text {
+  var source = "in: hi\n"
+  for at, turn in turns {
+    var pieces = ([turn.first] + turn.rest).map(((letter, mark)) => marked(letter, mark))
+    if turn.cut is some(cut) and turns.get(at + 1)?.is_inside == (not turn.is_inside) {
+      pieces.insert(Int(cut) % (pieces.size + 1), "/")
+    }
+
+    source.add("{if turn.is_inside { "in" } else { "out" }}: {pieces.join("")}\n")
+  }
+
+  source
+}
+
+fn marked(letter: Letter, mark: Mark) -> Text {
+  match mark {
+    :plain => letter.name
+    :held => "{letter.name}~"
+    :hurried => "({letter.name})"
+    :gap_before => " {letter.name}"
+    :short_pause_before => " (~){letter.name}"
+  }
+}
+
+pub fn panels_of(source: Str) -> List<Panel> {
+  duet.cut_into_panels(timing.schedule(notation.parse(source)))
+}
