@@ -2,22 +2,41 @@
 import cli
 import io
 import system
+import ./chart
 import ./crib
+import ./duet
+import ./notation
 import ./semaphore { Letter }
+import ./timing
 
 // Turns two window cleaners' semaphore banter into a duet.
 type Command =
-  | mirror(words: List<Text>)  // list the letters that meet these words, or the whole alphabet
+  | play(script: cli.FileOrDash)  // print a script's chart and points
+  | mirror(words: List<Text>)     // list the letters that meet these words, or the whole alphabet
 
 Command is cli.Cli
 
 // Each case holds the message for the user.
-type Failure = mistake(Text) | cannot_write(Text)
+type Failure = mistake(Text) | cannot_read(Text) | cannot_write(Text)
 
 fn print(text: Str) {
   io.with_stdout(add => add(text)) catch e {
     fail Failure.cannot_write("the output is incomplete: {e.text()}")
   }
+}
+
+fn read_script(file: cli.FileOrDash) -> notation.Script {
+  bytes = io.reader_or_stdin(file.path()).read_all() catch e { fail Failure.cannot_read("{e}") }
+  source = bytes.utf8() else fail Failure.mistake("{file.text()}: the script isn't UTF-8 text")
+  notation.parse(source) catch e {
+    fail Failure.mistake("{file.text()}:{e.line}:{e.column}: {e.problem.message}")
+  }
+}
+
+fn play(file: cli.FileOrDash) {
+  script = read_script(file)
+  panels = duet.cut_into_panels(timing.schedule(script))
+  print(chart.draw(panels))
 }
 
 fn mirror(words: [Text]) {
@@ -32,17 +51,23 @@ fn mirror(words: [Text]) {
   print(crib.sheet(if words.is_empty() { Letter.all } else { letters }))
 }
 
+fn run(command: Command) {
+  match command {
+    :play(script) => play(script)
+    :mirror(words) => mirror(words)
+  }
+}
+
 fn report(exit_code: u8, message: Str) -> u8 {
   io.report(exit_code, "glass: {system.unquoted_line(message)}")
 }
 
 fn main() -> u8 {
   command = cli.read<Command>("glass") catch e { return cli.report(e) }
-  match command {
-    :mirror(words) => mirror(words)
-  } catch failure {
+  run(command) catch failure {
     return match failure {
       :mistake(message) => report(1, message)
+      :cannot_read(message) => report(2, message)
       :cannot_write(message) => report(3, message)
     }
   }

@@ -1,7 +1,44 @@
 // These tests run the real main on a simulated machine.
 import server/scenarios { CommandResult, run_command, start_command }
 
-fn with_tool(scene: fn()) { scenarios.run(main, autostart: false, scene) }
+const good_script = "in: /um\nout: us\n"
+
+fn with_tool(scene: fn()) {
+  files = [("good", good_script), ("bad", "in: hi\nout: at 8\n")]
+  scenarios.run(main, autostart: false, files: files.map(x => (x.0, x.1.bytes)), scene)
+}
+
+test "play prints the chart of a file, or of standard input" with scenarios {
+  chart = """
+    beat     1
+    inside   U-M-
+    outside   U-S-
+    chimes    2 2
+    point     o o
+
+    4 chimes. Inside 0, outside 4. Outside wins.
+
+    """
+  with_tool(() => {
+    expect run_command("play good") == CommandResult { stdout: chart }
+    expect run_command("play -", input: good_script) == CommandResult { stdout: chart }
+  })
+}
+
+test "play says what's wrong with a script, and where" with scenarios {
+  with_tool(() => {
+    expect run_command("play bad") == CommandResult {
+      exit_code: 1,
+      stderr: "glass: bad:2:9: there's no sign for this character. Use the letters A to Z, and spell numbers out\n",
+    }
+
+    scenarios.write_file("binary", [u8(0xff)])
+    expect run_command("play binary")
+      == CommandResult { exit_code: 1, stderr: "glass: binary: the script isn't UTF-8 text\n" }
+    expect run_command("play absent")
+      == CommandResult { exit_code: 2, stderr: "glass: \"absent\": no such file or folder\n" }
+  })
+}
 
 test "mirror lists the replies that meet each letter" with scenarios {
   with_tool(() => {

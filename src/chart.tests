@@ -1,0 +1,23 @@
+import ./banter { panels_of }
+
+test "the chart marks each landing, chime and point" {
+  expect draw(panels_of("in: /bc hu\nout: f ~(~)u")) == """
+    beat     1       5
+    inside   B-C-  H-U-
+    outside   F-     U-
+    chimes    21     2
+    point     oi     =
+
+    5 chimes. Inside 1, outside 2. Outside wins.
+
+    """
+}
+
+test "a long duet goes on in a new row after 32 beats" {
+  rows = draw(panels_of("in: {"a".repeat(32)}b")).lines()
+  expect rows[1] == "inside   {"A-".repeat(32)}"
+  expect rows[6..8] == ["beat     33", "inside   B-"]
+}
+
+expect verdict(panels_of("in: a")) == "0 chimes. Inside 0, outside 0. A draw."
+expect verdict(panels_of("out: b\nin: b")) == "1 chime. Inside 1, outside 0. Inside wins."
