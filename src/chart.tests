@@ -21,3 +21,13 @@ test "a long duet goes on in a new row after 32 beats" {
 
 expect verdict(panels_of("in: a")) == "0 chimes. Inside 0, outside 0. A draw."
 expect verdict(panels_of("out: b\nin: b")) == "1 chime. Inside 1, outside 0. Inside wins."
+
+const cold_shoulder: Str = embed "../exchanges/cold-shoulder.glass"
+const hold_still: Str = embed "../exchanges/hold-still.glass"
+const mud_and_suds: Str = embed "../exchanges/mud-and-suds.glass"
+
+test "the exchanges end as they're meant to" {
+  expect verdict(panels_of(cold_shoulder)) == "7 chimes. Inside 0, outside 7. Outside wins."
+  expect verdict(panels_of(hold_still)) == "35 chimes. Inside 18, outside 17. Inside wins."
+  expect verdict(panels_of(mud_and_suds)) == "24 chimes. Inside 12, outside 12. A draw."
+}
