@@ -17,5 +17,5 @@
 4. Whoever arrived second takes the point, and no meeting is counted twice.
 5. Picture and sound agree beat for beat: what a panel shows is what's heard while it lasts.
 6. The figures only ever get pinker.
-7. A script with a mistake is refused with its place, and no file is touched. The script itself is
-   never overwritten.
+7. A script with a mistake is refused with its place, and no file is touched. The script that you
+   name is never overwritten.

@@ -7,14 +7,20 @@ import ./crib
 import ./duet
 import ./notation
 import ./semaphore { Letter }
+import ./sound
 import ./timing
 
 // Turns two window cleaners' semaphore banter into a duet.
 type Command =
-  | play(script: cli.FileOrDash)  // print a script's chart and points
-  | mirror(words: List<Text>)     // list the letters that meet these words, or the whole alphabet
+  | play(script: cli.FileOrDash, Play)  // print a script's chart and points
+  | mirror(words: List<Text>)  // list the letters that meet these words, or the whole alphabet
+
+data Play {
+  out: cli.File?,  // also save duet.wav in this folder
+}
 
 Command is cli.Cli
+Play is cli.Cli { out as "-o --out FOLDER" }
 
 // Each case holds the message for the user.
 type Failure = mistake(Text) | cannot_read(Text) | cannot_write(Text)
@@ -33,10 +39,31 @@ fn read_script(file: cli.FileOrDash) -> notation.Script {
   }
 }
 
-fn play(file: cli.FileOrDash) {
+fn play(file: cli.FileOrDash, out: Path?) {
   script = read_script(file)
   panels = duet.cut_into_panels(timing.schedule(script))
+  if out is some(folder) {
+    save(panels, folder, file.path()) catch io.Error(e) { fail Failure.cannot_write("{e}") }
+  }
+
   print(chart.draw(panels))
+}
+
+fn save(panels: [duet.Panel], folder: Path, script_path: Path?) {
+  wav: Path = "{folder}/duet.wav"
+  if script_path is some(input) and io.is_same_file(input, wav) {
+    fail Failure.mistake("saving in that folder would overwrite the script")
+  }
+
+  header = sound.header(duet.length(panels)) catch _ {
+    fail Failure.mistake("the duet is too long for a WAV file, which holds 6 hours and 45 minutes")
+  }
+
+  io.make_folders(folder)
+  io.save_with(wav, add => {
+    add(header)
+    sound.play(panels, add)
+  })
 }
 
 fn mirror(words: [Text]) {
@@ -53,7 +80,7 @@ fn mirror(words: [Text]) {
 
 fn run(command: Command) {
   match command {
-    :play(script) => play(script)
+    :play(script, options) => play(script, options.out?.path())
     :mirror(words) => mirror(words)
   }
 }

@@ -65,3 +65,40 @@ test "a reader that goes away ends the tool with 141" with scenarios {
     expect process.wait_for_exit(1m) == 141
   })
 }
+
+test "play saves the duet in the folder that it's given" with scenarios {
+  with_tool(() => {
+    expect run_command("play good -o new/take") == run_command("play good")
+    expect scenarios.read_file_bytes("new/take/duet.wav")?.size == 44 + 5 * 9450 * 4
+  })
+}
+
+test "a script that's refused leaves the last duet alone" with scenarios {
+  with_tool(() => {
+    scenarios.write_file("take/duet.wav", "the last duet")
+    expect run_command("play bad -o take").exit_code == 1
+    expect run_command("play - -o take", input: "in: a{"~".repeat(56_811)}") == CommandResult {
+      exit_code: 1,
+      stderr: "glass: the duet is too long for a WAV file, which holds 6 hours and 45 minutes\n",
+    }
+
+    expect scenarios.read_file("take/duet.wav") == "the last duet"
+  })
+}
+
+test "the script is never overwritten" with scenarios {
+  name = "duet.wav"
+  with_tool(() => {
+    scenarios.write_file("take/{name}", good_script)
+    expect run_command("play take/{name} -o ./take") == CommandResult {
+      exit_code: 1,
+      stderr: "glass: saving in that folder would overwrite the script\n",
+    }
+
+    expect scenarios.read_file("take/{name}") == good_script
+  })
+}
+
+test "a folder that can't be made is reported" with scenarios {
+  with_tool(() => { expect run_command("play good -o bad/take").exit_code == 3 })
+}
