@@ -1,0 +1,144 @@
+// Draws one numbered panel of the safety card.
+import markup
+import ./duet { Panel }
+import ./figure { Figure, Percent }
+import ./glass { Side }
+import ./notation { Script, ticks_per_beat }
+import ./timing { Stroke }
+
+pub const width = 380
+pub const height = 276
+
+// A panel, and what its drawing needs to know of the ones before.
+pub data Cartoon {
+  number: Int,
+  panel: Panel,
+  previous: Panel?,
+  points_so_far: [Int; 2],  // By side, including this panel's.
+  blush: Percent,
+}
+
+// A chime does as much for the complexion as two beats of each other's company.
+const warmth_per_chime = 2 * ticks_per_beat
+
+pub fn from_panels(panels: [Panel]) -> List<Cartoon> {
+  all_warmth = panels.sum(warmth)
+  var cartoons = List<Cartoon>(), warmth_so_far = 0, points_so_far = [0, 0]
+  for at, panel in panels {
+    warmth_so_far += warmth(panel)
+    for side in Side.all { points_so_far[Int(side)] += panel.points(side) }
+    blush = 100 * warmth_so_far / all_warmth
+    cartoons.push(Cartoon {
+      number: at + 1,
+      panel,
+      previous: panels.get(at - 1),
+      points_so_far,
+      blush,
+    })
+  }
+
+  cartoons
+}
+
+fn warmth(panel: Panel) -> Int {
+  panel.end - panel.start + warmth_per_chime * panel.meetings().size
+}
+
+// Each half shows a cleaner as the other one sees them, so the inside one has the room behind.
+pub const backdrop: Html = """
+  <g id="backdrop">
+    <rect width="380" height="276" rx="10" fill="#fff"/>
+    <rect x="1" y="34" width="189" height="184" fill="#fdf4e3"/>
+    <rect x="190" y="34" width="189" height="184" fill="#e0f1fc"/>
+    <path d="M14 200q-9 -8 -7 -17q7 4 7 17q0 -16 8 -21q3 12 -8 21" fill="#b5d3a8"/>
+    <path d="M6 200h16l-3 16h-10z" fill="#e5c3a3"/>
+    <path d="M342 55a6 6 0 0 1 3 -11a9 9 0 0 1 17 -1a6 6 0 0 1 4 12z" fill="#fff"/>
+    <path d="M285 34V100" stroke="#b3c9d9" stroke-width="1.5"/>
+    <path d="M262 209h46" stroke="#b3c9d9" stroke-width="4"/>
+    <path d="M190 34V218" stroke="#9cc3dc" stroke-width="4" stroke-linecap="butt"/>
+    <rect width="380" height="276" rx="10" stroke="#2c3644" stroke-width="2"/>
+  </g>
+  """
+
+pub fn Cartoon.draw(self, script: Script) -> Html {
+  halves = Side.all.map(side => @half(side, script))
+  """
+    <use href="#backdrop"/>
+    <path d="M0 10Q0 0 10 0H50V34H0Z" fill="#2c3644"/>
+    <text class="number" x="25" y="24" font-size="{if @number < 1000 { 19 } else { 12 }}" font-weight="bold" fill="#fff">{@number}</text>
+    <text class="beat" x="60" y="22" font-size="13" text-anchor="start" fill="#5a6675">beat {beats(@panel.start + ticks_per_beat)}, for {beats(@panel.end - @panel.start)}</text>
+    {@banner()}
+    <text class="tally" x="368" y="23" font-size="16" font-weight="bold" text-anchor="end" fill="#5a6675"><tspan fill="{figure.blade_color(:inside)}">{@points_so_far[0]}</tspan> : <tspan fill="{figure.blade_color(:outside)}">{@points_so_far[1]}</tspan></text>
+    {halves}
+    """
+}
+
+fn beats(ticks: Int) -> Text {
+  if ticks == 1 { return "½" }
+  "{ticks / ticks_per_beat}{if ticks % ticks_per_beat == 0 { "" } else { "½" }}"
+}
+
+fn Cartoon.banner(self) -> Html {
+  if @panel.meetings().is_empty() { return "" }
+  words = if Side.all.first_where(side => @panel.points(side) > 0) is some(side) {
+    "{side.name.upper_ascii()} +{@panel.points(side)}"
+  } else {
+    "DEAD HEAT"
+  }
+
+  """
+    <rect x="194" y="7" width="106" height="21" rx="10.5" fill="#ffd91a"/>
+    <text class="point" x="247" y="22" font-size="13" font-weight="bold" fill="#2c3644">{words}</text>
+    """
+}
+
+fn Cartoon.half(self, side: Side, script: Script) -> Html {
+  cleaner = Figure {
+    side,
+    letter: @panel.stroke(side)?.letter,
+    came_from: @previous?.stroke(side)?.letter,
+    partner: @panel.stroke(side.other())?.letter,
+    meetings: @panel.meetings(),
+    blush: @blush,
+  }
+
+  words: Html = if @panel.stroke(side) is some(stroke) { caption(side, stroke, script) } else { "" }
+  """
+    <g class="{side.name}" transform="translate({if side == :inside { 95 } else { 285 }} 126)">{cleaner.draw()}{words}</g>
+    """
+}
+
+// The word being signalled, with its current letter picked out, and that letter's notes.
+fn caption(side: Side, stroke: Stroke, script: Script) -> Html {
+  text = script.lines[stroke.line].text
+  (before, after) = rest_of_word(text, stroke.position)
+  notes = glass.chord(side, stroke.letter).sorted_by(spot => Int(spot)).map(spot => spot.note())
+  """
+    <text y="121" font-size="15" font-weight="bold" letter-spacing="1"><tspan fill="#2c3644">{before}</tspan><tspan class="letter" font-size="27" fill="{figure.blade_color(side)}">{stroke.letter.capital()}</tspan><tspan fill="#a3aeba">{after}</tspan></text>
+    <text class="notes" y="140" font-size="12" fill="#5a6675">{notes.join(" + ")}</text>
+    """
+}
+
+// How many characters fit under a figure, beside the current letter.
+const caption_room = 10
+
+// What's before and after one letter in its word. A long word is cut short with dots.
+fn rest_of_word(text: [Char], position: Size) -> (Text, Text) {
+  var from = position, to = position + 1
+  for _ in 0..caption_room {
+    can_grow_back = from > 0 and text[from - 1] != ' '
+    can_grow_on = to < text.size and text[to] != ' '
+    if can_grow_back and (position - from < to - position or not can_grow_on) {
+      from -= 1
+    } else if can_grow_on {
+      to += 1
+    }
+  }
+
+  dots_before = if from > 0 and text[from - 1] != ' ' { "…" } else { "" }
+  dots_after = if to < text.size and text[to] != ' ' { "…" } else { "" }
+  (
+    dots_before + Text.from_chars(text[from..position]).upper_ascii(),
+    Text.from_chars(text[position + 1..to]).upper_ascii() + dots_after,
+  )
+}
