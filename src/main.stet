@@ -2,6 +2,7 @@
 import cli
 import io
 import system
+import ./card
 import ./chart
 import ./crib
 import ./duet
@@ -16,7 +17,7 @@ type Command =
   | mirror(words: List<Text>)  // list the letters that meet these words, or the whole alphabet
 
 data Play {
-  out: cli.File?,  // also save duet.wav in this folder
+  out: cli.File?,  // also save duet.wav and score.svg in this folder
 }
 
 Command is cli.Cli
@@ -43,15 +44,16 @@ fn play(file: cli.FileOrDash, out: Path?) {
   script = read_script(file)
   panels = duet.cut_into_panels(timing.schedule(script))
   if out is some(folder) {
-    save(panels, folder, file.path()) catch io.Error(e) { fail Failure.cannot_write("{e}") }
+    save(script, panels, folder, file.path()) catch io.Error(e) { fail Failure.cannot_write("{e}") }
   }
 
   print(chart.draw(panels))
 }
 
-fn save(panels: [duet.Panel], folder: Path, script_path: Path?) {
+fn save(script: notation.Script, panels: [duet.Panel], folder: Path, script_path: Path?) {
   wav: Path = "{folder}/duet.wav"
-  if script_path is some(input) and io.is_same_file(input, wav) {
+  svg: Path = "{folder}/score.svg"
+  if script_path is some(input) and (io.is_same_file(input, wav) or io.is_same_file(input, svg)) {
     fail Failure.mistake("saving in that folder would overwrite the script")
   }
 
@@ -64,6 +66,8 @@ fn save(panels: [duet.Panel], folder: Path, script_path: Path?) {
     add(header)
     sound.play(panels, add)
   })
+
+  io.save_with(svg, add => card.draw(script, panels, add))
 }
 
 fn mirror(words: [Text]) {

@@ -66,10 +66,11 @@ test "a reader that goes away ends the tool with 141" with scenarios {
   })
 }
 
-test "play saves the duet in the folder that it's given" with scenarios {
+test "play saves the duet and the score in the folder that it's given" with scenarios {
   with_tool(() => {
     expect run_command("play good -o new/take") == run_command("play good")
     expect scenarios.read_file_bytes("new/take/duet.wav")?.size == 44 + 5 * 9450 * 4
+    expect scenarios.read_file("new/take/score.svg")?.ends_with("</svg>\n") == true
   })
 }
 
@@ -87,7 +88,7 @@ test "a script that's refused leaves the last duet alone" with scenarios {
 }
 
 test "the script is never overwritten" with scenarios {
-  name = "duet.wav"
+  name = each("duet.wav", "score.svg")
   with_tool(() => {
     scenarios.write_file("take/{name}", good_script)
     expect run_command("play take/{name} -o ./take") == CommandResult {
