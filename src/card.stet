@@ -1,5 +1,6 @@
 // Lays the panels out as a safety card, which is one SVG picture.
 import markup
+import ./briefing
 import ./cartoon
 import ./chart
 import ./duet { Panel }
@@ -15,19 +16,21 @@ const footer_height = 84
 
 // Passes on the picture a panel at a time.
 pub fn draw<E>(script: Script, panels: [Panel], add: fn([u8]) fails E) {
-  grid_top = heading_height + margin
+  intro = briefing.draw(script, panels, width - 2 * margin)
+  intro_top = heading_height + margin
+  grid_top = intro_top + intro.height + margin
   footer_top = grid_top + panels.size.ceil_div(columns) * (cartoon.height + gap) - gap + margin
   height = footer_top + footer_height
   add(
     "<svg xmlns=\"http://www.w3.org/2000/svg\" width=\"{width}\" height=\"{height}\" viewBox=\"0 0 {width} {height}\" {shared_style}>\n"
   )
   add(heading(script.title else "Both Sides of the Glass", height).xml())
+  add(placed("briefing", margin, intro_top, intro.drawing).xml())
 
   for at, each in cartoon.from_panels(panels) {
     x = margin + at % columns * (cartoon.width + gap)
     y = grid_top + at / columns * (cartoon.height + gap)
-    placed: Html = "\n<g class='panel' transform='translate({x} {y})'>{each.draw(script)}</g>"
-    add(placed.xml())
+    add(placed("panel", x, y, each.draw(script)).xml())
   }
 
   add(footer(panels, footer_top).xml())
@@ -35,6 +38,10 @@ pub fn draw<E>(script: Script, panels: [Panel], add: fn([u8]) fails E) {
 }
 
 const shared_style = `font-family="Helvetica, Arial, sans-serif" text-anchor="middle" fill="none" stroke-linecap="round" stroke-linejoin="round"`
+
+fn placed(class: Str, x: Int, y: Int, drawing: Html) -> Html {
+  "\n<g class='{class}' transform='translate({x} {y})'>{drawing}</g>"
+}
 
 fn heading(title: Str, card_height: Int) -> Html {
   // No capital is much wider than the font's size.

@@ -9,7 +9,7 @@ fn card_of(source: Str) -> Text {
 test "the card has every panel, four to a row, and the verdict" {
   card = card_of("in: /um\nout: us")
   expect card.count("class='panel'") == 5
-  expect card.contains("translate(28 132)") and card.contains("translate(28 420)")
+  expect card.contains("translate(28 376)") and card.contains("translate(28 664)")
   expect card.contains("4 chimes. Inside 0, outside 4. Outside wins.")
 }
 

@@ -48,11 +48,12 @@ fn warmth(panel: Panel) -> Int {
 pub const backdrop: Html = """
   <g id="backdrop">
     <rect width="380" height="276" rx="10" fill="#fff"/>
-    <rect x="1" y="34" width="189" height="184" fill="#fdf4e3"/>
+    <rect x="1" y="34" width="189" height="184" fill="#fcefd8"/>
     <rect x="190" y="34" width="189" height="184" fill="#e0f1fc"/>
     <path d="M14 200q-9 -8 -7 -17q7 4 7 17q0 -16 8 -21q3 12 -8 21" fill="#b5d3a8"/>
     <path d="M6 200h16l-3 16h-10z" fill="#e5c3a3"/>
     <path d="M342 55a6 6 0 0 1 3 -11a9 9 0 0 1 17 -1a6 6 0 0 1 4 12z" fill="#fff"/>
+    <path d="M10 66l22 -22M12 76l32 -32M346 208l24 -24M358 208l14 -14" stroke="#fff" stroke-width="3"/>
     <path d="M285 34V100" stroke="#b3c9d9" stroke-width="1.5"/>
     <path d="M262 209h46" stroke="#b3c9d9" stroke-width="4"/>
     <path d="M190 34V218" stroke="#9cc3dc" stroke-width="4" stroke-linecap="butt"/>
@@ -66,16 +67,16 @@ pub fn Cartoon.draw(self, script: Script) -> Html {
     <use href="#backdrop"/>
     <path d="M0 10Q0 0 10 0H50V34H0Z" fill="#2c3644"/>
     <text class="number" x="25" y="24" font-size="{if @number < 1000 { 19 } else { 12 }}" font-weight="bold" fill="#fff">{@number}</text>
-    <text class="beat" x="60" y="22" font-size="13" text-anchor="start" fill="#5a6675">beat {beats(@panel.start + ticks_per_beat)}, for {beats(@panel.end - @panel.start)}</text>
+    <text class="beat" x="60" y="22" font-size="13" text-anchor="start" fill="#5a6675">beat {beat_at(@panel.start)} to {beat_at(@panel.end)}</text>
     {@banner()}
     <text class="tally" x="368" y="23" font-size="16" font-weight="bold" text-anchor="end" fill="#5a6675"><tspan fill="{figure.blade_color(:inside)}">{@points_so_far[0]}</tspan> : <tspan fill="{figure.blade_color(:outside)}">{@points_so_far[1]}</tspan></text>
     {halves}
     """
 }
 
-fn beats(ticks: Int) -> Text {
-  if ticks == 1 { return "½" }
-  "{ticks / ticks_per_beat}{if ticks % ticks_per_beat == 0 { "" } else { "½" }}"
+// The first beat is number 1.
+fn beat_at(tick: Size) -> Text {
+  "{tick / ticks_per_beat + 1}{if tick % ticks_per_beat == 0 { "" } else { "½" }}"
 }
 
 fn Cartoon.banner(self) -> Html {

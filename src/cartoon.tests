@@ -13,7 +13,7 @@ test "a chime brings the blush on faster" {
 test "a panel shows its number, its beats, its stars and the points" {
   source = "in: /um\nout: us"
   drawing = from_panels(panels_of(source))[3].draw(notation.parse(source)).xml()
-  for words in [">4<", ">beat 2½, for ½<", ">OUTSIDE +2<", ">M<", ">S<", ">E4 + C5<"] {
+  for words in [">4<", ">beat 2½ to 3<", ">OUTSIDE +2<", ">M<", ">S<", ">E4 + C5<"] {
     expect drawing.contains(words)
   }
 

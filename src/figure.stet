@@ -36,8 +36,8 @@ fn Arm.direction(self, letter: Letter?) -> Direction {
 
 pub fn Figure.draw(self) -> Html {
   skin = blend([244, 242, 238], [255, 150, 190], @blush)
-  overalls = blend([128, 140, 154], [255, 110, 168], @blush)
-  sleeves = blend([44, 54, 68], [200, 20, 104], @blush)
+  overalls = blend([128, 140, 154], [255, 128, 180], @blush)
+  sleeves = blend([44, 54, 68], [226, 36, 122], @blush)
   arms = Arm.all.map(arm => @arm(arm, sleeves, skin))
   "{body(overalls)}{@spots()}{arms}{head(@side, skin)}{@arrows()}"
 }
@@ -91,9 +91,9 @@ fn Figure.arm(self, arm: Arm, sleeve: Str, skin: Str) -> Html {
 fn resting_arm(arm: Arm, sleeve: Str, skin: Str) -> Html {
   """
     <g transform="scale({arm.outward} 1)">
-      <path d="M12 0L15 16L7 29" stroke="{sleeve}" stroke-width="7.5"/>
-      <path d="M7 29L-8 44M-14 38l12 12" stroke="#4d5866" stroke-width="3"/>
-      <circle cx="6" cy="30" r="4" fill="{skin}" stroke="{sleeve}"/>
+      <path d="M12 0L16 13L8 22" stroke="{sleeve}" stroke-width="7.5"/>
+      <path d="M8 22L-11 39M-16 33l11 12" stroke="#4d5866" stroke-width="3"/>
+      <circle cx="7" cy="23" r="4" fill="{skin}" stroke="{sleeve}"/>
     </g>
     """
 }
