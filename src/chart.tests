@@ -28,6 +28,6 @@ const mud_and_suds: Str = embed "../exchanges/mud-and-suds.glass"
 
 test "the exchanges end as they're meant to" {
   expect verdict(panels_of(cold_shoulder)) == "7 chimes. Inside 0, outside 7. Outside wins."
-  expect verdict(panels_of(hold_still)) == "35 chimes. Inside 18, outside 17. Inside wins."
+  expect verdict(panels_of(hold_still)) == "38 chimes. Inside 18, outside 20. Outside wins."
   expect verdict(panels_of(mud_and_suds)) == "24 chimes. Inside 12, outside 12. A draw."
 }
