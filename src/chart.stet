@@ -65,5 +65,6 @@ pub fn verdict(panels: [Panel]) -> Text {
     "A draw"
   }
 
-  "{chimes.with_noun("chime", "chimes")}. Inside {inside}, outside {outside}. {outcome}."
+  points = "Inside {inside.with_commas()}, outside {outside.with_commas()}"
+  "{chimes.with_noun("chime", "chimes")}. {points}. {outcome}."
 }

@@ -4,3 +4,25 @@ set -eu
 
 "$PROGRAM" --help | grep -q usage
 "$PROGRAM" mirror woo | grep -q '^W  *O '
+
+# Prints a script with $1 rounds, each of 11 half beats and 6 chimes, and then one more letter.
+rounds() {
+  awk -v count="$1" 'BEGIN { while (count--) print "in: ~/mud\nout: suds /"; print "in: a" }'
+}
+
+# A chart has no limit on its length.
+rounds 50000 > long.glass
+"$PROGRAM" play long.glass | tail -n 1 > verdict
+grep -qx '300,000 chimes. Inside 0, outside 300,000. Outside wins.' verdict
+
+# The same script is too long for a WAV file, so nothing is saved.
+code=0
+"$PROGRAM" play long.glass -o refused 2> error || code=$?
+[ "$code" = 1 ]
+grep -q 'too long' error
+[ ! -e refused ]
+
+# This one lasts nearly eight minutes.
+rounds 200 | "$PROGRAM" play - -o take > /dev/null
+[ "$(wc -c < take/duet.wav)" -eq $((44 + (200 * 11 + 2) * 9450 * 4)) ]
+tail -n 1 take/score.svg | grep -qx '</svg>'
