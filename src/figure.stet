@@ -1,5 +1,4 @@
 // Draws one cleaner from the front, in SVG coordinates whose origin is between the shoulders.
-import arrays
 import markup
 import ./glass { Side, Spot }
 import ./semaphore { Direction, Letter }
@@ -141,12 +140,13 @@ fn Figure.arrows(self) -> List<Html> {
 
 // The angles at which an arm's move starts and ends. An arm swings round its own side of the body.
 fn sweep(arm: Arm, from: Letter?, to: Letter?) -> (Int, Int) {
+  (swing_angle(arm, from), swing_angle(arm, to))
+}
+
+// Measures from straight across the body, which no arm ever passes through.
+fn swing_angle(arm: Arm, letter: Letter?) -> Int {
   across = if arm == :right { 0 } else { -180 }
-  unwound = arrays.map(
-    [from, to],
-    letter => across + (degrees(arm.direction(letter)) - across).floor_mod(360),
-  )
-  (unwound[0], unwound[1])
+  across + (degrees(arm.direction(letter)) - across).floor_mod(360)
 }
 
 // Degrees run clockwise from the picture's right.
