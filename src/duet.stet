@@ -41,6 +41,20 @@ pub fn Panel.points(self, side: Side) -> Size {
   if own.start > partner.start { @meetings().size } else { 0 }
 }
 
+// The point never goes to the one who was there first, and a dead heat goes to neither.
+claim every panel: Panel {
+  if panel.inside is some(one) and panel.outside is some(other) {
+    (one.start > other.start or panel.points(:inside) == 0)
+      and (other.start > one.start or panel.points(:outside) == 0)
+  }
+}
+
+// Every other chime is somebody's point.
+claim every panel: Panel {
+  panel.inside?.start == panel.outside?.start
+    or panel.points(:inside) + panel.points(:outside) == panel.meetings().size
+}
+
 // Nobody scores without a chime, and no chime is worth two points.
 claim every panel: Panel {
   panel.points(:inside) + panel.points(:outside) <= panel.meetings().size
