@@ -19,3 +19,16 @@
 6. The figures only ever get pinker.
 7. A script with a mistake is refused with its place, and no file is touched. The script that you
    name is never overwritten.
+
+## Other rules
+- A cleaner who's still signalling when their cue comes finishes first, and rests a beat. Two lines
+  in a row from one cleaner are also a beat apart.
+- A line has at most one `/`, and the partner's line has to come next. Brackets don't nest, and
+  close on their own line. A held pause needs a letter after it.
+- Letters are A to Z in either case. Digits, accents and symbols are refused, since skipping them
+  would change the word. The punctuation that's allowed is `. , ; : ! ? ' " - ‘ ’ “ ” – — …`.
+- A chime is two octaves above its spot's note, and is damped as the blades part.
+- The blush grows with time, and faster at each chime. The last panel is always fully pink.
+- A duet longer than a WAV file can hold, about 6 hours and 45 minutes, has a chart but isn't saved.
+- Saving replaces duet.wav and then score.svg. Each is written whole or not at all, so a run that's
+  stopped between them leaves the old score.
