@@ -1,4 +1,7 @@
-import ./banter { panels_of }
+import ./banter { Turn, panels_of }
+import ./glass { Side }
+import ./onlooker
+import ./svg { Element }
 
 fn card_of(source: Str) -> Text {
   var bytes = List<u8>()
@@ -15,4 +18,54 @@ test "the card has every panel, four to a row, and the verdict" {
 
 test "a title can't break the picture" {
   expect card_of("title: <R&B>\u{1}\nin: a").contains(">&lt;R&amp;B&gt;\u{fffd}<")
+}
+
+// The tests below read the finished picture, so they cover all that lies between a panel and its
+// drawing.
+fn drawn_panels(source: Str) -> List<Element> { svg.read(card_of(source)).all("panel") }
+
+fn color_of(side: Side) -> Str {
+  if side == :inside { onlooker.orange } else { onlooker.blue }
+}
+
+test "each figure signals its cleaner's letter, in their color" (turns: List<Turn>) {
+  source = banter.script_of(turns)
+  (panels, drawn) = (panels_of(source), drawn_panels(source))
+  expect drawn.map(panel => onlooker.letter(panel.one("inside")))
+    == panels.map(panel => panel.inside?.letter)
+  expect drawn.map(panel => onlooker.letter(panel.one("outside")))
+    == panels.map(panel => panel.outside?.letter)
+
+  for side in Side.all {
+    for arm in drawn.flat_map(panel => panel.one(side.name).all("arm")) {
+      expect arm.children.last()?.get("stroke") == color_of(side)
+    }
+  }
+}
+
+test "the inside cleaner is in the room, on the left, and the outside one is in the sky" {
+  card = svg.read(card_of("in: /um\nout: us"))
+  backdrop = card.named("defs")[0].children[0]
+  (side, color, half) = each(("inside", "#fcefd8", 0.0), ("outside", "#e0f1fc", 1.0))
+  [scene] = backdrop.children.filter(part => part.get("fill") == color) else panic("it's drawn")
+  (left, scene_width) = (scene.numbers("x")[0], scene.numbers("width")[0])
+  for panel in card.all("panel") {
+    expect panel.children[0].get("href") == "#{backdrop.get("id")}"
+    x = panel.one(side).numbers("transform")[0]
+    expect x.is_near(left + scene_width / 2.0, 1.0)
+    expect (2.0 * x / F64(cartoon.width)).floor() == half
+  }
+}
+
+test "the partner's blades show in a mirror, as stars where they meet" (turns: List<Turn>) {
+  for panel in drawn_panels(banter.script_of(turns)) {
+    for side in Side.all {
+      figure = panel.one(side.name)
+      own = Set.of(onlooker.arms(figure))
+      partner = Set.of(onlooker.arms(panel.one(side.other().name)).map(onlooker.mirrored))
+      expect Set.of(onlooker.stars(figure)) == partner.intersection(own)
+      expect Set.of(onlooker.dots(figure, color_of(side.other()))) == partner.difference(own)
+      expect onlooker.dots(figure, color_of(side)).is_empty()
+    }
+  }
 }
