@@ -1,6 +1,7 @@
 import ./banter { Turn, panels_of }
 import ./glass { Side }
 import ./onlooker
+import ./semaphore { Direction }
 import ./svg { Element }
 
 fn card_of(source: Str) -> Text {
@@ -66,6 +67,19 @@ test "the partner's blades show in a mirror, as stars where they meet" (turns: L
       expect Set.of(onlooker.stars(figure)) == partner.intersection(own)
       expect Set.of(onlooker.dots(figure, color_of(side.other()))) == partner.difference(own)
       expect onlooker.dots(figure, color_of(side)).is_empty()
+    }
+  }
+}
+
+test "the arrows lead from the pose in the panel before to this one" (turns: List<Turn>) {
+  drawn = drawn_panels(banter.script_of(turns))
+  for side in Side.all {
+    var before = List<Direction>()
+    for panel in drawn {
+      figure = panel.one(side.name)
+      pose = onlooker.arms(figure)
+      expect onlooker.arrows(figure).map(arrow => arrow.path()) == onlooker.moves(before, pose)
+      before = pose
     }
   }
 }

@@ -1,3 +1,6 @@
+import ./onlooker
+import ./svg { Element }
+
 fn posed(letter: Letter?, came_from: Letter?) -> Text {
   Figure { side: :inside, letter, came_from, partner: none, meetings: [], blush: 0 }.draw().xml()
 }
@@ -28,3 +31,42 @@ test "an arm swings round its own side" {
 
 expect blend([0, 10, 255], [255, 20, 0], 0) == "#000aff"
 expect blend([0, 10, 255], [255, 20, 0], 100) == "#ff1400"
+
+fn drawn(letter: Letter?, came_from: Letter?) -> Element {
+  svg.read("<svg>{posed(letter, came_from)}</svg>")
+}
+
+// Every letter, and the rest position.
+const poses: List<Letter?> = List.filled_by(27, at => Letter.all.get(at))
+
+test "every move has arrows that follow the arms, and keep clear of each other" {
+  from = each(poses)
+  before = onlooker.arms(drawn(from, none))
+  for to in poses {
+    figure = drawn(to, came_from: from)
+    arrows = onlooker.arrows(figure)
+    paths = arrows.map(arrow => arrow.path())
+    expect paths == onlooker.moves(before, onlooker.arms(figure))
+    if arrows is [one, other] and paths[0].count(direction => paths[1].has(direction)) > 1 {
+      expect (one.radius - other.radius).abs() > 8.0
+    }
+  }
+}
+
+test "each blade lies across the spot that its arm points to" {
+  letter = each(Letter.all)
+  figure = drawn(letter, none)
+  expect onlooker.letter(figure) == letter
+  for arm in figure.all("arm") {
+    [shoulder, _, angle] = arm.numbers("transform") else panic("an arm turns at its shoulder")
+    [reach, top, length] =
+      arm.children[arm.children.size - 1].numbers("d") else panic("the blade is drawn last")
+    (cos, sin) = (angle.to_radians().cos(), angle.to_radians().sin())
+    covered = figure.named("circle").filter(dot => dot.get("class") != "face").filter(dot => {
+      (x, y) = (dot.numbers("cx")[0] - shoulder, dot.numbers("cy")[0])
+      (x * cos + y * sin).is_near(reach, 0.5) and top < y * cos - x * sin < top + length
+    })
+
+    expect covered.map(onlooker.direction_of_dot) == [onlooker.direction_at(angle)]
+  }
+}

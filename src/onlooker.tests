@@ -43,11 +43,67 @@ pub fn stars(figure: Element) -> List<Direction> {
 
 // The directions of the dots of one color, on the ring round a figure.
 pub fn dots(figure: Element, color: Str) -> List<Direction> {
-  figure.named("circle").filter(dot => dot.get("fill") == color).map(dot => {
-    direction_at(degrees_to(dot.numbers("cx")[0], dot.numbers("cy")[0]))
-  })
+  figure.named("circle").filter(dot => dot.get("fill") == color).map(direction_of_dot)
+}
+
+pub fn direction_of_dot(dot: Element) -> Direction {
+  direction_at(degrees_to(dot.numbers("cx")[0], dot.numbers("cy")[0]))
 }
 
 // Each cleaner's own color, which is on their blades and their hat.
 pub const orange = "#e8690b"
 pub const blue = "#1467c9"
+
+// An arrow round the ring. `turn` is the degrees from its tail to its tip, clockwise.
+pub data Arrow { tail: F64, turn: F64, radius: F64 }
+
+// Each arrow is an arc, and then a triangle that's drawn from its tip.
+pub fn arrows(figure: Element) -> List<Arrow> {
+  var found = List<Arrow>()
+  for at, part in figure.children {
+    if part.get("class") != "arrow" { continue }
+    [x, y, radius, _, _, is_long, is_clockwise, end_x, end_y] =
+      part.numbers("d") else panic("an arrow is one arc")
+    head = figure.children[at + 1].numbers("d")
+    way = if is_clockwise == 1.0 { 1.0 } else { -1.0 }
+    (tail, neck, tip) = (degrees_to(x, y), degrees_to(end_x, end_y), degrees_to(head[0], head[1]))
+    (shaft, point) = (within_a_turn(way * (neck - tail)), within_a_turn(way * (tip - neck)))
+
+    // With the wrong flags, an arc joins the same two ends round some other center.
+    expect x.hypot(y).is_near(radius, 0.2) and end_x.hypot(end_y).is_near(radius, 0.2)
+    expect (is_long == 1.0) == (shaft > 180.0)
+
+    // The head's base is at the end of the arc, and its tip is a little further on.
+    expect (head[2] + head[4] - 2.0 * end_x).hypot(head[3] + head[5] - 2.0 * end_y) < 0.5
+    expect 5.0 < point < 15.0
+    found.push(Arrow { tail, turn: way * (shaft + point), radius })
+  }
+
+  found
+}
+
+fn within_a_turn(degrees: F64) -> F64 { degrees - 360.0 * (degrees / 360.0).floor() }
+
+// The directions that an arrow leads through, from first to last. It stops a little short of both.
+pub fn Arrow.path(self) -> List<Direction> {
+  first = (@tail / 45.0).round() * 45.0
+  steps = (@turn.abs() / 45.0).round().to_int() else panic("an angle is finite")
+  expect @tail.is_near(first, 5.0) and @turn.abs().is_near(F64(steps) * 45.0, 10.0)
+  List.filled_by(steps + 1, step => direction_at(first + @turn.sign() * 45.0 * F64(step)))
+}
+
+// The way that an arm goes between two directions, round its own side of the body. Neither arm
+// passes through straight across.
+pub fn swing(is_right_arm: Bool, from: Direction, to: Direction) -> List<Direction> {
+  right: List<Direction> = [:low_left, :down, :low_right, :right, :high_right, :up, :high_left]
+  reach = if is_right_arm { right } else { right.map(mirrored) }
+  (some(first), some(last)) = (reach.find(from), reach.find(to)) else panic("the arm can get there")
+  if first <= last { copy reach[first..=last] } else { reach[last..=first].reversed() }
+}
+
+// The arrows that a move between two poses calls for. At rest, both arms hang down.
+pub fn moves(before: [Direction], after: [Direction]) -> List<List<Direction>> {
+  [0, 1]
+    .map(arm => swing(arm == 0, before.get(arm) else :down, after.get(arm) else :down))
+    .filter(path => path.size > 1)
+}
