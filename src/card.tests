@@ -83,3 +83,55 @@ test "the arrows lead from the pose in the panel before to this one" (turns: Lis
     }
   }
 }
+
+test "the drawn figures only get pinker, and end pink" (turns: List<Turn>) {
+  drawn = drawn_panels(banter.script_of(turns))
+  for side in Side.all {
+    figures = drawn.map(panel => panel.one(side.name))
+    shades = figures.map(onlooker.pinkness)
+    for part in 0..3 { expect shades.map(shade => shade[part]).is_sorted() }
+    expect not onlooker.is_pink(figures[0]) and onlooker.is_pink(figures[figures.size - 1])
+  }
+}
+
+test "the figures start grey" {
+  first = drawn_panels("in: a{" a".repeat(60)}")[0].one(each("inside", "outside"))
+  expect onlooker.pinkness(first).all(shade => shade.abs() < 15)
+}
+
+test "the banner and the tally give each star to whoever came second" (turns: List<Turn>) {
+  source = banter.script_of(turns)
+  (card, panels) = (svg.read(card_of(source)), panels_of(source))
+  var chimes = 0, inside = 0, outside = 0
+  for at, panel in card.all("panel") {
+    stars = onlooker.stars(panel.one("inside")).size
+    chimes += stars
+    var banners = List<Text>()
+    if stars > 0 {
+      (some(one), some(other)) = (panels[at].inside, panels[at].outside) else panic("blades meet")
+      if one.start > other.start {
+        inside += stars
+        banners.push("INSIDE +{stars}")
+      } else if other.start > one.start {
+        outside += stars
+        banners.push("OUTSIDE +{stars}")
+      } else {
+        banners.push("DEAD HEAT")
+      }
+    }
+
+    expect panel.all("point").map(banner => banner.text) == banners
+    expect panel.one("tally").children.map(score => "{score.get("fill")} {score.text}")
+      == ["{onlooker.orange} {inside}", "{onlooker.blue} {outside}"]
+  }
+
+  verdict = card.one("verdict").text
+  expect verdict.starts_with("{chimes} chime")
+  expect verdict.contains("Inside {inside}, outside {outside}.")
+}
+
+test "a dead heat has a banner, and leaves the tally alone" {
+  last = drawn_panels("in: /bc hu\nout: f ~(~)u").last() else panic("there are panels")
+  expect last.one("point").text == "DEAD HEAT"
+  expect last.one("tally").children.map(score => score.text) == ["1", "2"]
+}

@@ -107,3 +107,26 @@ pub fn moves(before: [Direction], after: [Direction]) -> List<List<Direction>> {
     .map(arm => swing(arm == 0, before.get(arm) else :down, after.get(arm) else :down))
     .filter(path => path.size > 1)
 }
+
+// How far red is ahead of green in a figure's face, overalls and sleeve. It's 0 for a grey.
+pub fn pinkness(figure: Element) -> List<Int> {
+  complexion(figure).map(((red, green, _)) => red - green)
+}
+
+// A pink is a bright red with some blue in it.
+pub fn is_pink(figure: Element) -> Bool {
+  complexion(figure).all(((red, green, blue_part)) => {
+    red > 220 and red - green > 100 and green < blue_part < red
+  })
+}
+
+fn complexion(figure: Element) -> List<(Int, Int, Int)> {
+  hand = figure.named("g")[0].named("circle")[0]  // It's outlined in the color of its sleeve.
+  [figure.one("face").get("fill"), figure.named("rect")[0].get("fill"), hand.get("stroke")].map(
+    color => (channel(color, 0), channel(color, 1), channel(color, 2))
+  )
+}
+
+fn channel(color: Str, at: Int) -> Int {
+  Int(color[1 + 2 * at..3 + 2 * at].parse_digits(16) else panic("a color is #rrggbb"))
+}
