@@ -135,3 +135,80 @@ test "a dead heat has a banner, and leaves the tally alone" {
   expect last.one("point").text == "DEAD HEAT"
   expect last.one("tally").children.map(score => score.text) == ["1", "2"]
 }
+
+// The note that the key shows under each direction of one cleaner's arms.
+fn key_of(card: Element, side: Side) -> Map<Direction, Text> {
+  rings = card.one("briefing").named("g")[0].named("g")
+  [ring] = rings.filter(each => each.named("text").first()?.text == side.name.upper_ascii())
+    else panic("each cleaner has one ring")
+  expect ring.named("circle")[1..].all(dot => dot.get("fill") == color_of(side))
+  Map.of(ring.named("text")[1..], label => {
+    // The middle of a label is 5 above its baseline.
+    degrees = onlooker.degrees_to(label.numbers("x")[0], label.numbers("y")[0] - 5.0)
+    (onlooker.direction_at(degrees), copy label.text)
+  })
+}
+
+test "the key has the README's ring of notes for the inside cleaner, and mirrors it outside" {
+  card = svg.read(card_of("in: a"))
+  clockwise: List<Direction> = [
+    :up,
+    :high_left,
+    :left,
+    :low_left,
+    :down,
+    :low_right,
+    :right,
+    :high_right,
+  ]
+  (inside, outside) = (key_of(card, :inside), key_of(card, :outside))
+  expect clockwise.map(direction => copy inside[direction]).join(" ") == "A5 G5 C5 G4 C4 E4 A4 D5"
+  expect clockwise.map(direction => copy outside[direction]).join(" ") == "A5 D5 A4 E4 C4 G4 C5 G5"
+}
+
+test "a caption has the figure's letter, and the key's notes for its arms" (turns: List<Turn>) {
+  card = svg.read(card_of(banter.script_of(turns)))
+  for side in Side.all {
+    key = key_of(card, side)
+    for figure in card.all(side.name) {
+      expect figure.all("letter").first()?.text == onlooker.letter(figure)?.capital()
+      expect figure.all("notes")
+          .flat_map(notes => notes.text.split_text(" + ").map(note => copy note))
+          .sorted()
+        == onlooker.arms(figure).map(arm => copy key[arm]).sorted()
+    }
+  }
+}
+
+test "the captions go through the words, and the dialogue says where each line begins" {
+  source = "in: (/Oh, hi!)\nout: (Me?) /\nin: (No.)"
+  card = svg.read(card_of(source))
+  (side, words) =
+    each(("inside", "[O]H,|O[H],|[H]I!|H[I]!|[N]O.|N[O]."), ("outside", "[M]E?|M[E]?"))
+  captions = card.all(side).filter_map(figure => {
+    [before, letter, after] =
+      (try figure.named("text").first()).children else panic("it has three parts")
+    "{before.text}[{letter.text}]{after.text}"
+  })
+
+  expect captions.join("|") == words
+  expect card.one("briefing").named("text").map(each => each.text).join(" ")
+    == "1 INSIDE Oh, hi! 2 OUTSIDE Me? 7 INSIDE No."
+}
+
+test "the panels are numbered in reading order, and none is hidden" (turns: List<Turn>) {
+  card = svg.read(card_of(banter.script_of(turns)))
+  briefing = card.one("briefing")
+  footer = card.named("rect").last() else panic("the card has a footer")
+  var free_left = 0.0, row_top = 0.0
+  var free_top = briefing.numbers("transform")[1] + briefing.children[0].numbers("height")[0]
+  for at, panel in card.all("panel") {
+    [x, y] = panel.numbers("transform") else panic("a panel has a place")
+    expect panel.one("number").text == "{at + 1}"
+    expect (y == row_top and x >= free_left) or (y >= free_top and x < F64(cartoon.width))
+    (free_left, free_top, row_top) = (x + F64(cartoon.width), y + F64(cartoon.height), y)
+    expect free_left <= card.numbers("width")[0]
+  }
+
+  expect free_top <= footer.numbers("y")[0] < card.numbers("height")[0]
+}
