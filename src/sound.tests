@@ -1,7 +1,9 @@
 import math { tau }
-import ./banter { panels_of }
+import ./banter { Turn, panels_of }
 import ./glass { Spot }
+import ./notation
 import ./semaphore { Letter }
+import ./timing { Parts, Stroke }
 
 expect frames_per_tick * beats_per_minute * ticks_per_beat == frames_per_second * 60
 expect 2.0 * (near_gain + far_gain + chime_gain) < 1.0
@@ -66,4 +68,80 @@ test "the header gives the size of the samples, if it can" {
   expect header(6).le32(40) == 6 * 9450 * 4
   expect header(113_623).le32(40) == 4_294_949_400
   expect header(113_624) fails TooLong {}
+}
+
+// The left and right samples in turn. After the end there's silence.
+fn level(bytes: [u8], at: Int) -> Int { Int(i16.wrap(bytes.le16(2 * at) else 0)) }
+
+test "a held letter sounds just as it would alone, however the partner moves" {
+  (holder, mover) = each(("in", "out"), ("out", "in"))
+
+  // U meets none of these letters.
+  together = recording("{holder}: u~~~\n{mover}: (da b)f")
+  (held, moving) = (recording("{holder}: u~~~"), recording("{mover}: (~da b)f"))
+  expect together.size == held.size
+  for at in 0..together.size / 2 {
+    // Each of the three was rounded.
+    expect (level(together, at) - level(held, at) - level(moving, at)).abs() <= 1
+  }
+}
+
+test "a letter that's repeated is struck again, and one that's held isn't" {
+  expect recording("in: (uu)") == recording("in: (u)") + recording("in: (u)")
+  expect recording("in: (u~)") == recording("in: u")
+  expect recording("in: u") != recording("in: (uu)")
+}
+
+// What each ear should hear at a moment, worked out from the strokes and not from the panels.
+fn model_mix(parts: Parts, frame: Int) -> [F64; 2] {
+  now = F64(frame) / 44_100.0
+  var ears = [0.0, 0.0]
+  for (side, part) in [(Side.inside, parts.inside), (Side.outside, parts.outside)] {
+    for stroke in part.strokes.filter(each => is_down(each, frame)) {
+      for spot in Spot.all.filter(spot => glass.touches(side, stroke.letter, spot)) {
+        squeak = voices.squeak(side, spot, now - seconds(stroke.start), seconds(stroke.end) - now)
+        ears[0] += squeak * if side == :inside { near_gain } else { far_gain }
+        ears[1] += squeak * if side == :inside { far_gain } else { near_gain }
+      }
+    }
+  }
+
+  for one in parts.inside.strokes.filter(each => is_down(each, frame)) {
+    for other in parts.outside.strokes.filter(each => is_down(each, frame)) {
+      age = now - seconds(max(one.start, other.start))
+      left = seconds(min(one.end, other.end)) - now
+      for spot in glass.shared_spots(one.letter, other.letter) {
+        for edit ear in ears { ear += chime_gain * voices.chime(spot, age, left) }
+      }
+    }
+  }
+
+  ears
+}
+
+fn is_down(stroke: Stroke, frame: Int) -> Bool { stroke.start <= frame / 9450 < stroke.end }
+
+fn seconds(tick: Int) -> F64 { F64(tick * 9450) / 44_100.0 }
+
+fn expect_the_model(source: Str, panels: [Panel]) {
+  parts = timing.schedule(notation.parse(source))
+  var bytes = List<u8>()
+  play(panels, piece => bytes.extend(piece))
+  expect bytes.size == (duet.length(panels) - panels[0].start) * 9450 * 4
+  for frame in 0..bytes.size / 4 by 101 {
+    for channel, ear in model_mix(parts, panels[0].start * 9450 + frame) {
+      expect F64(level(bytes, 2 * frame + channel)).is_near(ear * 32_767.0, 1.0)
+    }
+  }
+}
+
+test "there's one squeak for each blade's stroke, and one chime for each meeting" {
+  source = "in: /bc~~ hu\nout: fa~ (~)u"
+  expect_the_model(source, panels_of(source))
+}
+
+test "any three panels sound as the strokes say" (turns: List<Turn>, pick: u16) {
+  source = banter.script_of(turns)
+  panels = panels_of(source)
+  expect_the_model(source, panels[Int(pick) % panels.size..].first_items(3))
 }
