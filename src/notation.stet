@@ -12,7 +12,7 @@ pub data Line {
   text: List<Char>,  // The words and their punctuation, without the marks.
   signs: List<Sign>,
   cue: Size,  // The sign that a reply comes in on. If it's past the last one, the reply waits.
-}
+} where signs.size > 0
 
 pub data Sign {
   letter: Letter,

@@ -1,5 +1,6 @@
 // Decides when each letter lands on the glass, and when it lifts.
-import ./notation { Line, Script, ticks_per_beat }
+import ./glass { Side }
+import ./notation { Line, Script, Sign, ticks_per_beat }
 import ./semaphore { Letter }
 
 // A letter's time on the glass, from the tick `start` to just before `end`. `line` and `position`
@@ -19,10 +20,82 @@ pub data Parts { inside: Part, outside: Part }
 // A reply lands this far behind its cue, so that it arrives second.
 const reply_lag = 1
 
+pub spec fn strokes_of(parts: Parts, side: Side) -> [Stroke] {
+  if side == :inside { parts.inside.strokes } else { parts.outside.strokes }
+}
+
+// How many letters one cleaner has in these lines.
+spec fn letter_count(lines: [Line], side: Side) -> Int {
+  lines.sum(line => if line.side == side { line.signs.size } else { 0 })
+}
+
+// The strokes from `first` on are the line's letters, with their marked lengths and pauses, counted
+// from the tick `from`.
+spec fn signals(strokes: [Stroke], first: Int, line: Line, number: Int, from: Int) -> Bool {
+  0 <= first and first + line.signs.size <= strokes.size and every at, sign in line.signs {
+    stroke = strokes[first + at]
+    stroke.letter == sign.letter
+      and stroke.start == sign.pause + (if at == 0 { from } else { strokes[first + at - 1].end })
+      and stroke.end == stroke.start + sign.length
+      and stroke.line == number
+      and stroke.position == sign.position
+  }
+}
+
+// When a cleaner whose earlier strokes end before `first` can begin: on cue, but after a beat's
+// rest.
+spec fn entry(strokes: [Stroke], first: Int, cue: Int) -> Int {
+  if strokes.get(first - 1) is some(last) { max(cue, last.end + 2) } else { cue }
+}
+
+// The tick at which the line before this one cues it: half a beat behind the letter at its cue, or
+// at its end.
+spec fn cue_for(parts: Parts, lines: [Line], number: Int) -> Int {
+  line = lines.get(number - 1) else return 0
+  strokes = strokes_of(parts, line.side)
+  first = letter_count(lines[..number - 1], line.side)
+  if line.cue < line.signs.size {
+    (strokes.get(first + line.cue)?.start else 0) + 1
+  } else {
+    strokes.get(first + line.signs.size - 1)?.end else 0
+  }
+}
+
+spec fn is_played(parts: Parts, lines: [Line], number: Int) -> Bool {
+  line = lines.get(number) else return false
+  strokes = strokes_of(parts, line.side)
+  first = letter_count(lines[..number], line.side)
+  signals(strokes, first, line, number, entry(strokes, first, cue_for(parts, lines, number)))
+}
+
+spec fn written(lines: [Line], side: Side) -> [Letter] {
+  lines.flat_map(line => if line.side == side { line.signs.map(sign => sign.letter) } else { [] })
+}
+
 pub fn schedule(script: Script) -> Parts {
+  // Each line is played as it's marked, from its cue, and there are no other strokes.
+  claim every number in 0..script.lines.size { is_played(result, script.lines, number) }
+  claim every side: Side {
+    strokes_of(result, side).size == letter_count(script.lines, side)
+  }
+
+  // No letter is lost, added, moved or given to the other cleaner.
+  claim every side: Side {
+    strokes_of(result, side).map(stroke => stroke.letter) == written(script.lines, side)
+  }
+
   var parts = Parts { inside: Part {}, outside: Part {} }
   var cue_tick: Size = 0
   for number, line in script.lines {
+    invariant parts.inside.strokes.size == letter_count(script.lines[..number], :inside)
+    invariant parts.outside.strokes.size == letter_count(script.lines[..number], :outside)
+    invariant parts.inside.strokes.map(stroke => stroke.letter)
+      == written(script.lines[..number], :inside)
+    invariant parts.outside.strokes.map(stroke => stroke.letter)
+      == written(script.lines[..number], :outside)
+    invariant cue_tick == cue_for(parts, script.lines, number)
+    invariant every done in 0..number { is_played(parts, script.lines, done) }
+
     edit part = if line.side == :inside { parts.inside } else { parts.outside }
     first = part.strokes.size
     part.add(line, number, cue_tick)
@@ -40,6 +113,12 @@ pub fn schedule(script: Script) -> Parts {
 
 // A cleaner who's still busy at `cue_tick` finishes, and rests for a beat, before the new line.
 fn Part.add(edit self, line: Line, number: Size, cue_tick: Size) {
+  spec first = (old @strokes).size
+  claim @strokes.size == first + line.signs.size and @strokes[..first] == old @strokes
+  claim signals(@strokes, first, line, number, entry(old @strokes, first, cue_tick))
+  claim @strokes.map(stroke => stroke.letter)
+    == (old @strokes).map(stroke => stroke.letter) + line.signs.map(sign => sign.letter)
+
   var tick = if @strokes.last() is some(last) {
     max(cue_tick, last.end + ticks_per_beat)
   } else {
