@@ -1,4 +1,6 @@
 // Reads a script. README.md describes the notation.
+part meaning
+
 import ./glass { Side }
 import ./semaphore { Letter }
 
@@ -69,20 +71,32 @@ pub fn parse(source: Str) -> Script {
       fail cut.mistake(:nobody_cuts_in)
     }
 
-    var reader = LineReader {}
-    words_column = label.char_count() + 2
-    for offset, char in words.char_list() {
-      reader.read(char, Place { ..start, column: words_column + offset })
-    }
-
-    open_cut = reader.cut?.place
-    script.lines.push(reader.finish(side, start))
+    (line, cut) = read_line(side, words.char_list(), start, label.char_count() + 2)
+    open_cut = cut
+    script.lines.push(line)
   }
 
   if open_cut is some(cut) { fail cut.mistake(:nobody_cuts_in) }
   if script.lines.is_empty() { fail Mistake { line: 1, column: 1, problem: :no_lines } }
 
   script
+}
+
+// Also returns where the line's / is.
+fn read_line(side: Side, words: [Char], start: Place, words_column: Int) -> (Line, Place?) {
+  claim succeeds == is_well_written(words)
+  claim if succeeds { result.0.side == side and says(result.0, words) }
+
+  var reader = LineReader {}
+  for offset, char in words {
+    invariant every at in 0..offset { may_follow(words[..at], words[at]) }
+    invariant reader.has_read(words[..offset])
+
+    reader.read(char, Place { ..start, column: words_column + offset })
+  }
+
+  cut = reader.cut?.place
+  (reader.finish(side, start), cut)
 }
 
 // What has been read of one line.
@@ -98,7 +112,19 @@ type LineReader {
 data Cut { place: Place, sign: Size }
 
 // Punctuation appears in the captions, and takes no time.
-const punctuation = ".,;:!?'\"-‘’“”–—…"
+fn is_punctuation(char: Char) -> Bool {
+  char is '.' | ',' | ';' | ':' | '!' | '?' | '\'' | '"' | '-' | '‘' | '’' | '“' | '”' | '–' | '—'
+    | '…'
+}
+
+spec fn LineReader.has_read(self, words: [Char]) -> Bool {
+  are_signs_for(@signs, @text, words)
+    and @pause == marked_pause(words, @signs.size)
+    and (@pause == 0 and @signs.size > 0) == ends_in_word(words)
+    and (@held_pause is not none) == ends_in_held_pause(words)
+    and words.count_of('(') - words.count_of(')') == (if @hurry is none { 0 } else { 1 })
+    and @cut?.sign == marked_cue(words)
+}
 
 fn LineReader.read(edit self, char: Char, place: Place) {
   step = if @hurry is none { ticks_per_beat } else { 1 }
@@ -120,7 +146,7 @@ fn LineReader.read(edit self, char: Char, place: Place) {
       if is_in_word { @pause = step }
       if @text.last() is some(last) and last != ' ' { @text.push(' ') }
     }
-    _ if punctuation.contains("{char}") => @text.push(char)
+    _ if is_punctuation(char) => @text.push(char)
     else => {
       letter = Letter.from_char(char) else fail place.mistake(:no_sign)
       @signs.push(Sign { letter, pause: @pause, length: step, position: @text.size })

@@ -54,6 +54,8 @@ pub fn Letter.points(self, direction: Direction) -> Bool {
 }
 
 // Accepts either case.
-pub fn Letter.from_char(char: Char) -> Letter? { Letter.from_name("{char.lower_ascii()}") }
+pub fn Letter.from_char(char: Char) -> Letter? {
+  Letter.all.get(Int(char.lower_ascii()) - Int(Char('a')))
+}
 
 pub fn Letter.capital(self) -> Text { @name.upper_ascii() }

@@ -1,0 +1,95 @@
+// What a script means, as README.md describes it. The reader is proved against these definitions,
+// which look at the written characters and share none of its state.
+part of notation
+
+spec fn is_letter(char: Char) -> Bool { char is 'a'..='z' | 'A'..='Z' }
+
+spec fn is_gap(char: Char) -> Bool { char is ' ' | '\t' }
+
+// A is 0, in either case.
+spec fn place_in_alphabet(char: Char) -> Int {
+  Int(char) - if char is 'a'..='z' { Int(Char('a')) } else { Int(Char('A')) }
+}
+
+spec fn letters_in(words: [Char]) -> [Char] { words.filter(char => is_letter(char)) }
+
+// Whether a ( is still open after these characters.
+spec fn is_hurried(words: [Char]) -> Bool { words.count_of('(') > words.count_of(')') }
+
+// Whether there's been a letter since the last gap.
+spec fn ends_in_word(words: [Char]) -> Bool {
+  last = words.last() else return false
+  is_letter(last) or (not is_gap(last) and ends_in_word(words[..words.size - 1]))
+}
+
+// Whether a ~ has held a pause since the last letter.
+spec fn ends_in_held_pause(words: [Char]) -> Bool {
+  last = words.last() else return false
+  before = words[..words.size - 1]
+  not is_letter(last) and ((last == '~' and not ends_in_word(before)) or ends_in_held_pause(before))
+}
+
+// The ticks that whatever comes next is worth: a beat, or half a beat in brackets.
+spec fn worth_after(words: [Char]) -> Int {
+  if is_hurried(words) { 1 } else { 2 }
+}
+
+// How long a letter lasts, counting the letters from 0. It counts itself, and each ~ behind it.
+spec fn marked_length(words: [Char], number: Int) -> Int {
+  claim if number >= letters_in(words).size { result == 0 }
+
+  last = words.last() else return 0
+  before = words[..words.size - 1]
+  counts = (is_letter(last) or (last == '~' and ends_in_word(before)))
+    and letters_in(words).size == number + 1
+  marked_length(before, number) + if counts { worth_after(before) } else { 0 }
+}
+
+// The rest before a letter. It counts the gap that ends a word, and each ~ outside a word.
+spec fn marked_pause(words: [Char], number: Int) -> Int {
+  claim if number > letters_in(words).size { result == 0 }
+
+  last = words.last() else return 0
+  before = words[..words.size - 1]
+  counts = (if ends_in_word(before) { is_gap(last) } else { last == '~' })
+    and letters_in(words).size == number
+  marked_pause(before, number) + if counts { worth_after(before) } else { 0 }
+}
+
+// The number of letters before the /.
+spec fn marked_cue(words: [Char]) -> Int? {
+  last = words.last() else return none
+  if last == '/' { letters_in(words).size } else { marked_cue(words[..words.size - 1]) }
+}
+
+// The signs are the written letters, in order, with their marked lengths and pauses, and each knows
+// its place in the caption's text.
+spec fn are_signs_for(signs: [Sign], text: [Char], words: [Char]) -> Bool {
+  signs.size == letters_in(words).size and every number, sign in signs {
+    Int(sign.letter) == place_in_alphabet(letters_in(words)[number])
+      and sign.length == marked_length(words, number)
+      and sign.pause == marked_pause(words, number)
+      and text.get(sign.position) == letters_in(words)[number]
+  }
+}
+
+spec fn says(line: Line, words: [Char]) -> Bool {
+  are_signs_for(line.signs, line.text, words)
+    and line.cue == (marked_cue(words) else (line.signs.size - 1))
+}
+
+spec fn may_follow(before: [Char], char: Char) -> Bool {
+  match char {
+    '(' => not is_hurried(before)
+    ')' => is_hurried(before)
+    '/' => marked_cue(before) is none
+    else => char == '~' or is_letter(char) or is_gap(char) or is_punctuation(char)
+  }
+}
+
+spec fn is_well_written(words: [Char]) -> Bool {
+  (every at, char in words { may_follow(words[..at], char) })
+    and letters_in(words).size > 0
+    and not is_hurried(words)
+    and not ends_in_held_pause(words)
+}
