@@ -74,6 +74,7 @@ spec fn are_signs_for(signs: [Sign], text: [Char], words: [Char]) -> Bool {
 }
 
 spec fn says(line: Line, words: [Char]) -> Bool {
+  opaque
   are_signs_for(line.signs, line.text, words)
     and line.cue == (marked_cue(words) else (line.signs.size - 1))
 }
@@ -88,8 +89,62 @@ spec fn may_follow(before: [Char], char: Char) -> Bool {
 }
 
 spec fn is_well_written(words: [Char]) -> Bool {
+  opaque
   (every at, char in words { may_follow(words[..at], char) })
     and letters_in(words).size > 0
     and not is_hurried(words)
     and not ends_in_held_pause(words)
+}
+
+spec fn is_skipped(row: Str) -> Bool { row.is_blank() or row.trim().starts_with("#") }
+
+spec fn has_label(row: Str, label: Str) -> Bool {
+  not is_skipped(row) and row.cut(':') is (before, some(_)) and before.trim().lower_ascii() == label
+}
+
+spec fn is_spoken(row: Str) -> Bool { has_label(row, "in") or has_label(row, "out") }
+
+spec fn spoken_in(rows: [Str]) -> [Str] { rows.filter(row => is_spoken(row)) }
+
+spec fn speaker_of(row: Str) -> Side {
+  if has_label(row, "in") { :inside } else { :outside }
+}
+
+spec fn words_of(row: Str) -> [Char] { after_label(row) }
+
+// This is ordinary code, since only that can make a list of characters.
+fn after_label(row: Str) -> List<Char> { (row.cut(':').1 else "").char_list() }
+
+spec fn are_lines_for(lines: [Line], spoken: [Str]) -> Bool {
+  lines.size == spoken.size and every number, line in lines {
+    line.side == speaker_of(spoken[number]) and says(line, words_of(spoken[number]))
+  }
+}
+
+spec fn has_cut(row: Str) -> Bool { marked_cue(words_of(row)) is not none }
+
+// These rows could be the start of a script.
+spec fn begins_well(rows: [Str]) -> Bool {
+  spoken = spoken_in(rows)
+  (every row in rows {
+    is_skipped(row)
+      or has_label(row, "title")
+      or (is_spoken(row) and is_well_written(words_of(row)))
+  })
+    and rows.count(row => has_label(row, "title")) <= 1
+    and every next in 1..spoken.size {
+      not has_cut(spoken[next - 1]) or speaker_of(spoken[next]) != speaker_of(spoken[next - 1])
+    }
+}
+
+spec fn is_a_script(rows: [Str]) -> Bool {
+  begins_well(rows) and spoken_in(rows).last() is some(last) and not has_cut(last)
+}
+
+// So the reader can stop at the first mistake.
+proof fn no_later_row_mends_a_mistake(rows: [Str], count: Int) {
+  require 0 <= count <= rows.size
+  claim if begins_well(rows) { begins_well(rows[..count]) }
+
+  prove spoken_in(rows[..count]).is_prefix_of(spoken_in(rows))
 }

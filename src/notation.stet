@@ -49,9 +49,23 @@ fn Place.mistake(self, problem: Problem) -> Mistake {
 }
 
 pub fn parse(source: Str) -> Script {
+  // A script is refused just when it breaks a rule, and otherwise its lines are those written.
+  claim succeeds == is_a_script(rows_of(source))
+  claim if succeeds { are_lines_for(result.lines, spoken_in(rows_of(source))) }
+
   var script = Script { title: none, lines: [] }
   var open_cut: Place? = none
-  for index, row in source.trim_prefix("\u{feff}").lines() {
+  rows = rows_of(source)
+  for index, row in rows {
+    invariant are_lines_for(script.lines, spoken_in(rows[..index]))
+    invariant begins_well(rows[..index])
+    invariant rows[..index].count(each => has_label(each, "title"))
+      == if script.title is none { 0 } else { 1 }
+    invariant (open_cut is not none)
+      == (spoken_in(rows[..index]).last() is some(last) and has_cut(last))
+
+    proof no_later_row_mends_a_mistake(rows, index + 1)
+
     if row.is_blank() or row.trim().starts_with("#") { continue }
     start = Place { line: index + 1, column: 1 }
     (label, some(words)) = row.cut(':') else fail start.mistake(:no_speaker)
@@ -82,10 +96,13 @@ pub fn parse(source: Str) -> Script {
   script
 }
 
+fn rows_of(source: Str) -> List<Str> { source.trim_prefix("\u{feff}").lines() }
+
 // Also returns where the line's / is.
 fn read_line(side: Side, words: [Char], start: Place, words_column: Int) -> (Line, Place?) {
   claim succeeds == is_well_written(words)
   claim if succeeds { result.0.side == side and says(result.0, words) }
+  claim if succeeds { (result.1 is none) == (marked_cue(words) is none) }
 
   var reader = LineReader {}
   for offset, char in words {

@@ -1,3 +1,5 @@
+import ./banter { Turn }
+
 // Draws a line with a character for each tick.
 fn rhythm(words: Str) -> Text {
   parse("in: {words}").lines[0].signs
@@ -82,4 +84,22 @@ test "any text is read or refused" (before: Text, after: Text) {
   _ = parse("{before}\nin: {after}") catch mistake {
     expect mistake.line >= 1 and mistake.column >= 1
   }
+}
+
+test "a stray character is refused at its own place" (turns: List<Turn>, row: u8, place: u8) {
+  source = "# Größe\r\n\nOUT: “Oh—”\n{banter.script_of(turns)}"
+  var rows = source.split('\n').map(each => each.char_list())
+  line = 2 + Int(row) % (turns.size + 2)
+  edit chars = rows[line]
+  first = (chars.find(':') else panic("the row has a speaker")) + 1
+  column = first + Int(place) % (chars.size - first + 1)
+  chars.insert(column, 'é')
+  mistake = Mistake { line: line + 1, column: column + 1, problem: :no_sign }
+  expect parse(rows.map(each => Text.from_chars(each)).join("\n")) fails found and found == mistake
+}
+
+test "the punctuation is what NOTES.md lists, and the letters are A to Z" {
+  chars = List.filled_by(0x2200, code => Char.of(u32(code)) else panic("it's below the surrogates"))
+  expect Text.from_chars(chars.filter(is_punctuation)) == "!\"',-.:;?–—‘’“”…"
+  expect chars.filter_map(char => Letter.from_char(char)) == Letter.all[..] + Letter.all
 }
