@@ -54,7 +54,7 @@ fn scorer_mark(panel: Panel) -> Str {
 }
 
 pub fn verdict(panels: [Panel]) -> Text {
-  chimes = panels.sum(panel => panel.meetings().size)
+  chimes = duet.total_chimes(panels)
   inside = duet.total_points(panels, :inside)
   outside = duet.total_points(panels, :outside)
   outcome = if inside > outside {

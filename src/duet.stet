@@ -1,6 +1,9 @@
 // Cuts the two parts into panels, in which nobody moves. The picture, the sound and the points are
 // all made from these panels.
+part scoring
+
 import ./glass { Side, Spot }
+import ./semaphore { Direction, Letter }
 import ./timing { Part, Parts, Stroke }
 
 // The ticks from `start` to just before `end`. A cleaner with no stroke is at rest.
@@ -62,6 +65,8 @@ claim every panel: Panel {
 
 pub fn total_points(panels: [Panel], side: Side) -> Int { panels.sum(panel => panel.points(side)) }
 
+pub fn total_chimes(panels: [Panel]) -> Int { panels.sum(panel => panel.meetings().size) }
+
 // `shown` is on the glass for all of the panel, or else nothing of the part is, for any of it.
 spec fn is_true_to(part: Part, shown: Stroke?, start: Int, end: Int) -> Bool {
   match shown {
@@ -96,9 +101,28 @@ pub fn cut_into_panels(parts: Parts) -> List<Panel> {
 
   claim every panel in result { is_whole_overlap(panel) }
 
+  // The totals count each meeting between two strokes once.
+  claim total_chimes(result) == earned(parts.inside.strokes, parts.outside.strokes, :chimes)
+  claim every side: Side {
+    total_points(result, side) == earned(parts.inside.strokes, parts.outside.strokes, :points(side))
+  }
+
   var panels = List<Panel>(), start: Size = 0
   var inside_done = 0, outside_done = 0
   loop {
+    invariant every total: Total {
+      panels.sum(panel => shown_in(panel, total)) + earned(
+        parts.inside.strokes[inside_done..],
+        parts.outside.strokes[outside_done..],
+        total,
+      ) == earned(parts.inside.strokes, parts.outside.strokes, total)
+    }
+
+    proof set_aside_first_to_end(
+      parts.inside.strokes[inside_done..],
+      parts.outside.strokes[outside_done..],
+    )
+
     inside = parts.inside.strokes.get(inside_done)
     outside = parts.outside.strokes.get(outside_done)
     end = match (inside, outside) {
