@@ -14,7 +14,7 @@ pub data Cartoon {
   number: Int,
   panel: Panel,
   previous: Panel?,
-  points_so_far: [Int; 2],  // By side, including this panel's.
+  points_so_far: [Int; 2],  // Inside and outside, including this panel's.
   blush: Percent,
 }
 
@@ -22,11 +22,40 @@ pub data Cartoon {
 const warmth_per_chime = 2 * ticks_per_beat
 
 pub fn from_panels(panels: [Panel]) -> List<Cartoon> {
+  claim result.size == panels.size
+  claim every at, cartoon in result {
+    cartoon.number == at + 1
+      and cartoon.panel == panels[at]
+      and cartoon.previous == if at == 0 { none } else { panels[at - 1] }
+  }
+
+  // The tally is each cleaner's own points so far, so the last one is the final total.
+  claim every at, cartoon in result {
+    cartoon.points_so_far[0] == duet.total_points(panels[..=at], :inside)
+      and cartoon.points_so_far[1] == duet.total_points(panels[..=at], :outside)
+  }
+
+  // The blush never fades, and is full at the end.
+  claim every at in 1..result.size { result[at - 1].blush <= result[at].blush }
+  claim if result.last() is some(last) { last.blush == 100 }
+
   all_warmth = panels.sum(warmth)
   var cartoons = List<Cartoon>(), warmth_so_far = 0, points_so_far = [0, 0]
   for at, panel in panels {
+    invariant warmth_so_far == panels[..at].sum(warmth)
+    invariant points_so_far[0] == duet.total_points(panels[..at], :inside)
+    invariant points_so_far[1] == duet.total_points(panels[..at], :outside)
+    invariant every later in 1..cartoons.size { cartoons[later - 1].blush <= cartoons[later].blush }
+    invariant every done, cartoon in cartoons {
+      cartoon.points_so_far[0] == duet.total_points(panels[..=done], :inside)
+        and cartoon.points_so_far[1] == duet.total_points(panels[..=done], :outside)
+    }
+
+    invariant if cartoons.last() is some(last) { last.blush == 100 * warmth_so_far / all_warmth }
+
     warmth_so_far += warmth(panel)
-    for side in Side.all { points_so_far[Int(side)] += panel.points(side) }
+    points_so_far[0] += panel.points(:inside)
+    points_so_far[1] += panel.points(:outside)
     blush = 100 * warmth_so_far / all_warmth
     cartoons.push(Cartoon {
       number: at + 1,

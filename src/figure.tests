@@ -70,3 +70,16 @@ test "each blade lies across the spot that its arm points to" {
     expect covered.map(onlooker.direction_of_dot) == [onlooker.direction_at(angle)]
   }
 }
+
+test "each step of the blush is drawn at least as pink as the one before" {
+  (side, letter) = (each(Side.all), each(poses[0], none))
+  shades = List.filled_by(101, blush => {
+    figure = Figure { side, letter, came_from: none, partner: none, meetings: [], blush }
+    onlooker.pinkness(svg.read("<svg>{figure.draw().xml()}</svg>"))
+  })
+
+  for part in 0..3 {
+    expect shades.map(shade => shade[part]).is_sorted()
+    expect shades[0][part] + 40 < shades[50][part] < shades[100][part] - 40
+  }
+}
