@@ -26,6 +26,10 @@ Play is cli.Cli { out as "-o --out FOLDER" }
 // Each case holds the message for the user.
 type Failure = mistake(Text) | cannot_read(Text) | cannot_write(Text)
 
+// Only `save` changes any file, and only `play` calls it.
+claim never uses files except [files.read, save]
+claim never uses save except [play]
+
 fn print(text: Str) {
   io.with_stdout(add => add(text)) catch e {
     fail Failure.cannot_write("the output is incomplete: {e.text()}")
@@ -41,6 +45,11 @@ fn read_script(file: cli.FileOrDash) -> notation.Script {
 }
 
 fn play(file: cli.FileOrDash, out: Path?) {
+  // Nothing is saved until the script has been accepted, and `save` is told which file it was.
+  claim before save(_, _, _, script_path) {
+    notation.parse returned _ and script_path == file.path()
+  }
+
   script = read_script(file)
   panels = duet.cut_into_panels(timing.schedule(script))
   if out is some(folder) {
@@ -51,6 +60,16 @@ fn play(file: cli.FileOrDash, out: Path?) {
 }
 
 fn save(script: notation.Script, panels: [duet.Panel], folder: Path, script_path: Path?) {
+  // A file is only ever replaced whole, and never if it's the script.
+  claim never uses files except [files.read, io.make_folders, io.save_with]
+  claim before io.save_with(path, _, _) {
+    if script_path is some(input) { io.is_same_file(input, path) returned false }
+  }
+
+  // A duet that's too long touches nothing.
+  claim before io.make_folders(_, _) { sound.header returned _ }
+  claim before io.save_with(_, _, _) { sound.header returned _ }
+
   wav: Path = "{folder}/duet.wav"
   svg: Path = "{folder}/score.svg"
   if script_path is some(input) and (io.is_same_file(input, wav) or io.is_same_file(input, svg)) {

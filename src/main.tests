@@ -103,3 +103,22 @@ test "the script is never overwritten" with scenarios {
 test "a folder that can't be made is reported" with scenarios {
   with_tool(() => { expect run_command("play good -o bad/take").exit_code == 3 })
 }
+
+fn saved_in(folder: Str) -> (List<u8>?, List<u8>?) {
+  (scenarios.read_file_bytes("{folder}/duet.wav"), scenarios.read_file_bytes("{folder}/score.svg"))
+}
+
+test "whatever fails, each file is the old one or the new one, and the duet goes first"
+    with scenarios {
+  with_tool(() => {
+    expect run_command("play - -o take", input: "in: (a)").exit_code == 0
+    expect run_command("play - -o expected", input: "out: (b)").exit_code == 0
+    (before, after) = (saved_in("take"), saved_in("expected"))
+
+    outcome = simulate(() => run_command("play - -o take", input: "out: (b)"))
+
+    left = saved_in("take")
+    expect left == after
+      or (outcome.exit_code != 0 and (left == before or left == (after.0, before.1)))
+  })
+}
