@@ -6,6 +6,7 @@ import xml.etree.ElementTree as tree
 
 SIDES = ["inside", "outside"]
 RATE, FRAMES_PER_TICK, WINDOW = 44100, 9450, 3000
+PANEL_WIDTH = 380
 
 # A semaphore chart as its reader sees it, by the points of the compass.
 COMPASS = ["E", "SE", "S", "SW", "W", "NW", "N", "NE"]
@@ -41,6 +42,19 @@ def heard(samples, probes, threshold):
     return {spot for spot, wave in probes.items() if strength(wave) > threshold}
 
 
+def alone(samples, first_frame, frames, ear):
+    """Subtracting the right share of one channel from the other leaves a single cleaner."""
+    both = samples[2 * first_frame : 2 * (first_frame + frames)]
+    return [near - far * 6 / 17 for near, far in zip(both[ear::2], both[1 - ear :: 2])]
+
+
+def has_lifted(samples, tick, ear):
+    """Whether a cleaner's sound has died away just before this tick."""
+    loudest = max(map(abs, alone(samples, tick * FRAMES_PER_TICK - 100, 100, ear))) / 32767
+    assert not 0.01 < loudest < 0.02, "neither held nor lifted"
+    return loudest <= 0.01
+
+
 def find(element, name):
     return [each for each in element.iter() if each.get("class") == name]
 
@@ -71,13 +85,15 @@ def check(script):
         where = f"{script}, panel {number}"
         assert find(panel, "number")[0].text == str(number), where
 
-        blades, stars = {}, {}
+        blades, stars, shown, ears = {}, {}, {}, {}
         for side in SIDES:
             [figure] = find(panel, side)
             arms = frozenset(compass(numbers(arm)[2]) for arm in find(figure, "arm"))
             letters = [CHART[arms]] if arms else []
             assert letters == [each.text for each in find(figure, "letter")], where
-            spelled[side] += "".join(letters)
+            shown[side] = "".join(letters)
+            # A cleaner in the left half of the panel is heard on the left.
+            ears[side] = 0 if numbers(figure)[0] < PANEL_WIDTH / 2 else 1
             blades[side] = on_glass(side, arms)
             places = [numbers(star) for star in find(figure, "chime")]
             stars[side] = on_glass(side, [compass(math.degrees(math.atan2(y, x))) for x, y in places])
@@ -89,23 +105,24 @@ def check(script):
         start, end = [2 * (int(whole) - 1) + len(half) for whole, half in beats]
         assert start == tick, where
         for tick in range(start, end):
-            first = 2 * (tick * FRAMES_PER_TICK + 3200)
-            left, right = (samples[first + ear : first + 2 * WINDOW : 2] for ear in (0, 1))
-            assert heard(left, CHIME_PROBES, 0.002) == shared, where
-            # Subtracting the right share of one channel from the other leaves a single cleaner.
-            for side, near, far in [("inside", left, right), ("outside", right, left)]:
-                alone = [a - b * 6 / 17 for a, b in zip(near, far)]
+            first = tick * FRAMES_PER_TICK + 3200
+            for side, ear in ears.items():
+                channel = samples[2 * first + ear : 2 * (first + WINDOW) : 2]
+                assert heard(channel, CHIME_PROBES, 0.002) == shared, where
                 # A played note measures over 0.05, and another note's overtone under 0.035.
-                assert heard(alone, NOTE_PROBES, 0.043) == blades[side], where
+                notes = heard(alone(samples, first, WINDOW, ear), NOTE_PROBES, 0.043)
+                assert notes == blades[side], where
+                # A letter may last for several panels. It's written down when it's heard to end.
+                if has_lifted(samples, tick + 1, ear):
+                    spelled[side] += shown[side]
         tick = end
 
     assert len(samples) == 2 * tick * FRAMES_PER_TICK, script
 
-    # A letter may last for several panels, so runs of one letter are compared as one.
     for side, label in zip(SIDES, ["in", "out"]):
         lines = re.findall(f"^{label}:(.*)", script.read_text(), re.MULTILINE)
         written = re.sub("[^A-Z]", "", "".join(lines).upper())
-        assert re.sub(r"(.)\1+", r"\1", spelled[side]) == re.sub(r"(.)\1+", r"\1", written), script
+        assert spelled[side] == written, script
 
 
 alphabets = pathlib.Path("alphabets.glass")
