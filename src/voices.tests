@@ -17,3 +17,17 @@ test "the two cleaners have different tones" {
   difference = List.filled_by(wave_size, at => (inside[at] - outside[at]).abs()).sum()
   expect difference / F64(wave_size) > 0.1
 }
+
+test "a chime's main note is two octaves above its spot's" {
+  spot = each(Spot.all)
+  var in_tune = 0.0, energy = 0.0
+  for frame in 0..8820 {
+    age = F64(frame) / 44100.0
+    sample = chime(spot, age, 1.0)
+    in_tune += sample * (tau * 4.0 * spot.hertz * age).sin()
+    energy += sample * sample
+  }
+
+  // The share of the energy that's at that pitch.
+  expect 2.0 * in_tune * in_tune / 8820.0 / energy > 0.8
+}
