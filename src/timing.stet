@@ -1,6 +1,6 @@
 // Decides when each letter lands on the glass, and when it lifts.
 import ./glass { Side }
-import ./notation { Line, Script, Sign, ticks_per_beat }
+import ./notation { Line, Script, ticks_per_beat }
 import ./semaphore { Letter }
 
 // A letter's time on the glass, from the tick `start` to just before `end`. `line` and `position`
@@ -20,7 +20,7 @@ pub data Parts { inside: Part, outside: Part }
 // A reply lands this far behind its cue, so that it arrives second.
 const reply_lag = 1
 
-pub spec fn strokes_of(parts: Parts, side: Side) -> [Stroke] {
+spec fn strokes_of(parts: Parts, side: Side) -> [Stroke] {
   if side == :inside { parts.inside.strokes } else { parts.outside.strokes }
 }
 
