@@ -21,8 +21,8 @@
    name is never overwritten.
 
 ## Other rules
-- A cleaner who's still signalling when their cue comes finishes first, and rests a beat. Two lines
-  in a row from one cleaner are also a beat apart.
+- A cleaner always rests at least a beat between their own lines, even if that makes them late for
+  a cue.
 - A line has at most one `/`, and the partner's line has to come next. Brackets don't nest, and
   close on their own line. A held pause needs a letter after it.
 - Letters are A to Z in either case. Digits, accents and symbols are refused, since skipping them
@@ -32,3 +32,4 @@
 - A duet longer than a WAV file can hold, about 6 hours and 45 minutes, has a chart but isn't saved.
 - Saving replaces duet.wav and then score.svg. Each is written whole or not at all, so a run that's
   stopped between them leaves the old score.
+- A script on standard input has no name, so `play - -o take < take/score.svg` does replace it.

@@ -68,21 +68,40 @@ inside one on the left, which is also where you hear them.
 ## What's proved, and what's tested
 
 Proved, for every input:
-- No two letters have the same pose, and every letter touches two different spots.
-- A blade lands where its arm points, with left and right swapped between the sides. Only D, N, R
-  and U touch the same spots from both.
-- A cleaner signals one letter at a time.
-- The panels cover the duet with no gap or overlap, and each has just the letters that are on the
-  glass while it lasts. Two letters that overlap share exactly one panel.
-- A panel's meetings are exactly the spots that both cleaners touch. Each is one point to the later
-  letter's cleaner, or to nobody in a dead heat.
+- **Scripts.** A script is accepted just when it keeps the notation's rules. Its lines then have
+  their written speakers and letters, with the lengths, pauses and cues that the marks give.
+  src/meaning.stet states those rules. The title, the captions' punctuation, and the message and
+  place for a mistake are only tested.
+- **Timing.** Each cleaner signals just their own letters, in order and one at a time, for their
+  marked lengths. A line begins on its cue, or a beat after that cleaner's last one if that's later.
+- **Poses.** No two letters have the same pose, and every letter touches two different spots. A
+  blade lands where its arm points, with left and right swapped between the sides. Only D, N, R and
+  U touch the same spots from both.
+- **Panels.** They cover the duet with no gap or overlap, and each has just the letters that are on
+  the glass while it lasts. Two letters that overlap share exactly one panel.
+- **Points.** A panel's meetings are exactly the spots that both cleaners touch. Each is one point
+  to the later letter's cleaner, or to nobody in a dead heat. The final totals equal a count over
+  every pair of letters, from their times and their arms' directions (src/scoring.stet).
+- **What each panel is drawn from.** It has its own number, the panel just before it, each cleaner's
+  points so far, and a blush that never falls and ends at 100%.
+- **Saving.** No file or folder is changed unless the script was accepted and fits in a WAV file. A
+  file is only saved after the system has said that it isn't the script that you named. That doesn't
+  cover a script on standard input, or a file that another program moves in the meantime.
 
-Only tested:
-- That the alphabet is real semaphore, and that the notes are in tune.
-- Reading scripts, the timing of the marks, and adding up the points.
-- Turning the panels into picture and sound. test/agree.py reads the letters back from the drawn
-  arms, and measures the notes and chimes in every half beat of the WAV against them.
-- That the figures only get pinker, that a refused script changes no file, and that the named
-  script isn't overwritten.
+The proofs stop at those values, and say nothing of a run that panics or runs out of memory. Only
+tested:
+- That the alphabet is real semaphore, and that the notes and chimes are in tune.
+- **The picture.** Tests read the SVG of generated scripts back: each figure's pose and color, its
+  arrows, the partner's dots, the stars, the banner, the tally, the captions' letters and notes, and
+  the order of the panels. Examples cover the key, the dialogue, the captions' words and each
+  cleaner's half. The arrows are tried for every pair of poses, and the pink for every step.
+- **The sound.** The mix is compared with a model that has one squeak for each blade's stroke and
+  one chime for each meeting. A held letter sounds the same whatever the partner does.
+- **That the two agree.** test/agree.py runs the built program on the exchanges and the alphabet. It
+  reads the letters from the drawn arms, and measures the notes, the chimes and the end of each
+  letter in every half beat of the WAV.
+- The chart, the wording of the verdict, and the `mirror` command.
+- That the command passes each step's result to the next, and that a crash or a failing disk leaves
+  each file whole.
 
-Every sample is checked against clipping as it's made.
+Checked as it runs: every sample is checked against clipping as it's made.
