@@ -122,3 +122,14 @@ test "whatever fails, each file is the old one or the new one, and the duet goes
       or (outcome.exit_code != 0 and (left == before or left == (after.0, before.1)))
   })
 }
+
+test "two runs that save in one folder leave the duet and the score of one script" with scenarios {
+  with_tool(() => {
+    scenarios.check_concurrent(
+      "play - -o take",
+      "play - -o take",
+      first_input: "in: (a)",
+      second_input: "out: (b)",
+    )
+  })
+}
