@@ -66,6 +66,11 @@ fn save(script: notation.Script, panels: [duet.Panel], folder: Path, script_path
     if script_path is some(input) { io.is_same_file(input, path) returned false }
   }
 
+  // Runs take turns in a folder, so that its duet and its score come from the same one.
+  claim before io.save_with(_, _, _) {
+    any io.lock(locked, _, is_shared) returned _ { locked == folder and not is_shared }
+  }
+
   // A duet that's too long touches nothing.
   claim before io.make_folders(_, _) { sound.header returned _ }
   claim before io.save_with(_, _, _) { sound.header returned _ }
