@@ -32,4 +32,6 @@
 - A duet longer than a WAV file can hold, about 6 hours and 45 minutes, has a chart but isn't saved.
 - Saving replaces duet.wav and then score.svg. Each is written whole or not at all, so a run that's
   stopped between them leaves the old score.
+- Runs that save in the same folder take turns, and the last one leaves both files. A run waits for
+  as long as it takes, and says so after 10 seconds.
 - A script on standard input has no name, so `play - -o take < take/score.svg` does replace it.

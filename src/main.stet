@@ -61,7 +61,7 @@ fn play(file: cli.FileOrDash, out: Path?) {
 
 fn save(script: notation.Script, panels: [duet.Panel], folder: Path, script_path: Path?) {
   // A file is only ever replaced whole, and never if it's the script.
-  claim never uses files except [files.read, io.make_folders, io.save_with]
+  claim never uses files except [files.read, io.make_folders, io.lock, io.save_with]
   claim before io.save_with(path, _, _) {
     if script_path is some(input) { io.is_same_file(input, path) returned false }
   }
@@ -73,6 +73,7 @@ fn save(script: notation.Script, panels: [duet.Panel], folder: Path, script_path
 
   // A duet that's too long touches nothing.
   claim before io.make_folders(_, _) { sound.header returned _ }
+  claim before io.lock(_, _, _) { io.make_folders returned _ }
   claim before io.save_with(_, _, _) { sound.header returned _ }
 
   wav: Path = "{folder}/duet.wav"
@@ -86,6 +87,7 @@ fn save(script: notation.Script, panels: [duet.Panel], folder: Path, script_path
   }
 
   io.make_folders(folder)
+  _lock = io.lock(folder)
   io.save_with(wav, add => {
     add(header)
     sound.play(panels, add)
