@@ -26,3 +26,14 @@ grep -q 'too long' error
 rounds 200 | "$PROGRAM" play - -o take > /dev/null
 [ "$(wc -c < take/duet.wav)" -eq $((44 + (200 * 11 + 2) * 9450 * 4)) ]
 tail -n 1 take/score.svg | grep -qx '</svg>'
+
+# A script that's redirected to standard input isn't overwritten either.
+mkdir kept
+for name in duet.wav score.svg; do
+  rounds 1 > "kept/$name"
+  code=0
+  "$PROGRAM" play - -o kept < "kept/$name" > /dev/null 2> error || code=$?
+  rounds 1 | cmp - "kept/$name"
+  [ "$code" = 1 ]
+  grep -q 'would overwrite the script' error
+done
