@@ -63,7 +63,7 @@ fn save(script: notation.Script, panels: [duet.Panel], folder: Path, script_path
   // A file is only ever replaced whole, and never if it's the script.
   claim never uses files except [files.read, io.make_folders, io.lock, io.save_with]
   claim before io.save_with(path, _, _) {
-    if script_path is some(input) { io.is_same_file(input, path) returned false }
+    script_path is some(input) and io.is_same_file(input, path) returned false
   }
 
   // Runs take turns in a folder, so that its duet and its score come from the same one.
