@@ -18,7 +18,7 @@
 5. Picture and sound agree beat for beat: what a panel shows is what's heard while it lasts.
 6. The figures only ever get pinker.
 7. A script with a mistake is refused with its place, and no file is touched. The script that you
-   name is never overwritten.
+   name, or redirect with `<`, is never overwritten.
 
 ## Other rules
 - A cleaner always rests at least a beat between their own lines, even if that makes them late for
@@ -34,4 +34,5 @@
   stopped between them leaves the old score.
 - Runs that save in the same folder take turns, and the last one leaves both files. A run waits for
   as long as it takes, and says so after 10 seconds.
-- A script on standard input has no name, so `play - -o take < take/score.svg` does replace it.
+- A pipe doesn't say where its script came from, so `cat take/score.svg | glass play - -o take` does
+  replace it.

@@ -85,8 +85,8 @@ Proved, for every input:
 - **What each panel is drawn from.** It has its own number, the panel just before it, each cleaner's
   points so far, and a blush that never falls and ends at 100%.
 - **Saving.** No file or folder is changed unless the script was accepted and fits in a WAV file. A
-  file is only saved after the system has said that it isn't the script that you named. That doesn't
-  cover a script on standard input, or a file that another program moves in the meantime.
+  file is only saved after the system has said that it isn't the script's own file. That doesn't
+  cover a script that comes through a pipe, or a file that another program moves in the meantime.
 
 The proofs stop at those values, and say nothing of a run that panics or runs out of memory. Only
 tested:

@@ -26,6 +26,9 @@ Play is cli.Cli { out as "-o --out FOLDER" }
 // Each case holds the message for the user.
 type Failure = mistake(Text) | cannot_read(Text) | cannot_write(Text)
 
+// This leads to the script's file after `play - < FILE`.
+const standard_input: Path = "/dev/stdin"
+
 // Only `save` changes any file, and only `play` calls it.
 claim never uses files except [files.read, save]
 claim never uses save except [play]
@@ -47,24 +50,23 @@ fn read_script(file: cli.FileOrDash) -> notation.Script {
 fn play(file: cli.FileOrDash, out: Path?) {
   // Nothing is saved until the script has been accepted, and `save` is told which file it was.
   claim before save(_, _, _, script_path) {
-    notation.parse returned _ and script_path == file.path()
+    notation.parse returned _ and script_path == (file.path() else standard_input)
   }
 
   script = read_script(file)
   panels = duet.cut_into_panels(timing.schedule(script))
   if out is some(folder) {
-    save(script, panels, folder, file.path()) catch io.Error(e) { fail Failure.cannot_write("{e}") }
+    script_path = file.path() else standard_input
+    save(script, panels, folder, script_path) catch io.Error(e) { fail Failure.cannot_write("{e}") }
   }
 
   print(chart.draw(panels))
 }
 
-fn save(script: notation.Script, panels: [duet.Panel], folder: Path, script_path: Path?) {
+fn save(script: notation.Script, panels: [duet.Panel], folder: Path, script_path: Path) {
   // A file is only ever replaced whole, and never if it's the script.
   claim never uses files except [files.read, io.make_folders, io.lock, io.save_with]
-  claim before io.save_with(path, _, _) {
-    script_path is some(input) and io.is_same_file(input, path) returned false
-  }
+  claim before io.save_with(path, _, _) { io.is_same_file(script_path, path) returned false }
 
   // Runs take turns in a folder, so that its duet and its score come from the same one.
   claim before io.save_with(_, _, _) {
@@ -78,7 +80,7 @@ fn save(script: notation.Script, panels: [duet.Panel], folder: Path, script_path
 
   wav: Path = "{folder}/duet.wav"
   svg: Path = "{folder}/score.svg"
-  if script_path is some(input) and (io.is_same_file(input, wav) or io.is_same_file(input, svg)) {
+  if io.is_same_file(script_path, wav) or io.is_same_file(script_path, svg) {
     fail Failure.mistake("saving in that folder would overwrite the script")
   }
 
