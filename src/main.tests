@@ -40,6 +40,15 @@ test "play says what's wrong with a script, and where" with scenarios {
   })
 }
 
+test "a character in another encoding is refused with its place" with scenarios {
+  with_tool(() => {
+    // This is a curly apostrophe in Windows-1252.
+    scenarios.write_file("pasted", concat(["in: hi\nout: it", [u8(0x92)], "s me\n"]))
+    expect run_command("play pasted")
+      == CommandResult { exit_code: 1, stderr: "glass: pasted:2:8: the script isn't UTF-8 text\n" }
+  })
+}
+
 test "mirror lists the replies that meet each letter" with scenarios {
   with_tool(() => {
     expect run_command("mirror Um t") == CommandResult {
