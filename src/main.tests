@@ -1,5 +1,6 @@
 // These tests run the real main on a simulated machine.
 import server/scenarios { CommandResult, run_command, start_command }
+import ./banter { Turn }
 
 const good_script = "in: /um\nout: us\n"
 
@@ -46,6 +47,28 @@ test "a character in another encoding is refused with its place" with scenarios 
     scenarios.write_file("pasted", concat(["in: hi\nout: it", [u8(0x92)], "s me\n"]))
     expect run_command("play pasted")
       == CommandResult { exit_code: 1, stderr: "glass: pasted:2:8: the script isn't UTF-8 text\n" }
+  })
+}
+
+// The line and the column at which `play` refuses this script.
+fn refused_at(script: [u8]) -> (Int, Int)? {
+  complaint = try run_command("play -", input: script).stderr.strip_prefix("glass: -:")
+  [line, column, ..] = complaint.split(':').list() else return none
+  (try line.to_int(), try column.to_int())
+}
+
+test "any bytes are played, or refused with a place" (script: List<u8>) with scenarios {
+  with_tool(() => {
+    expect run_command("play -", input: script).exit_code == 0 or refused_at(script) is not none
+  })
+}
+
+test "a stray byte is refused where a digit would be" (turns: List<Turn>, byte: u8) with scenarios {
+  opening = each("", "\u{feff}", "# Größe\r\n\n{banter.script_of(turns)}")
+  (before, after) = (opening + "out: “Oh—", each("", "”\nin: hi\n"))
+  with_tool(() => {
+    place = refused_at("{before}8{after}") else panic("a digit is refused")
+    expect refused_at(concat([before, [byte | 0x80], after])) == place
   })
 }
 
