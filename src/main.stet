@@ -41,8 +41,7 @@ fn print(text: Str) {
 
 fn read_script(file: cli.FileOrDash) -> notation.Script {
   bytes = io.reader_or_stdin(file.path()).read_all() catch e { fail Failure.cannot_read("{e}") }
-  source = bytes.utf8() else fail Failure.mistake("{file.text()}: the script isn't UTF-8 text")
-  notation.parse(source) catch e {
+  notation.parse(notation.decode(bytes)) catch e {
     fail Failure.mistake("{file.text()}:{e.line}:{e.column}: {e.problem.message}")
   }
 }

@@ -35,7 +35,7 @@ test "play says what's wrong with a script, and where" with scenarios {
 
     scenarios.write_file("binary", [u8(0xff)])
     expect run_command("play binary")
-      == CommandResult { exit_code: 1, stderr: "glass: binary: the script isn't UTF-8 text\n" }
+      == CommandResult { exit_code: 1, stderr: "glass: binary:1:1: the script isn't UTF-8 text\n" }
     expect run_command("play absent")
       == CommandResult { exit_code: 2, stderr: "glass: \"absent\": no such file or folder\n" }
   })

@@ -26,6 +26,7 @@ pub data Sign {
 type Length = Size where it > 0
 
 pub table Problem | message: Str {
+  not_utf8        | "the script isn't UTF-8 text"
   no_speaker      | "a line has to begin with in:, out:, title: or #"
   second_title    | "the script already has a title"
   no_sign         | "there's no sign for this character. Use the letters A to Z, and spell numbers out"
@@ -46,6 +47,19 @@ data Place { line: Int, column: Int }
 
 fn Place.mistake(self, problem: Problem) -> Mistake {
   Mistake { line: @line, column: @column, problem }
+}
+
+// Refuses a script at its first byte that isn't UTF-8.
+pub fn decode(bytes: [u8]) -> Str {
+  if bytes.utf8() is some(source) { return source }
+
+  var stray = 0
+  while bytes.decode_char(stray) is some((_, size)) { stray += size }
+
+  // The stray byte becomes this text's last character.
+  so_far = bytes[..=stray].utf8_lossy()
+  rows = rows_of(so_far)
+  fail Mistake { line: rows.size, column: rows[rows.size - 1].char_count(), problem: :not_utf8 }
 }
 
 pub fn parse(source: Str) -> Script {
