@@ -70,8 +70,8 @@ inside one on the left, which is also where you hear them.
 Proved, for every input:
 - **Scripts.** A script is accepted just when it keeps the notation's rules. Its lines then have
   their written speakers and letters, with the lengths, pauses and cues that the marks give.
-  src/meaning.stet states those rules. The title, the captions' punctuation, and the message and
-  place for a mistake are only tested.
+  src/meaning.stet states those rules. Splitting the file into lines is only tested. So are the
+  title, which punctuation is allowed and shown, and the message and place for a mistake.
 - **Timing.** Each cleaner signals just their own letters, in order and one at a time, for their
   marked lengths. A line begins on its cue, or a beat after that cleaner's last one if that's later.
 - **Poses.** No two letters have the same pose, and every letter touches two different spots. A
@@ -84,9 +84,10 @@ Proved, for every input:
   every pair of letters, from their times and their arms' directions (src/scoring.stet).
 - **What each panel is drawn from.** It has its own number, the panel just before it, each cleaner's
   points so far, and a blush that never falls and ends at 100%.
-- **Saving.** No file or folder is changed unless the script was accepted and fits in a WAV file. A
-  file is only saved after the system has said that it isn't the script's own file. That doesn't
-  cover a script that comes through a pipe, or a file that another program moves in the meantime.
+- **Saving.** No file or folder is changed unless the script was accepted. A file is only saved
+  after its folder has been locked, and after the system has said that it isn't the script's own
+  file. That doesn't cover a script that comes through a pipe, or a file that another program moves
+  in the meantime.
 
 The proofs stop at those values, and say nothing of a run that panics or runs out of memory. Only
 tested:
@@ -101,7 +102,10 @@ tested:
   reads the letters from the drawn arms, and measures the notes, the chimes and the end of each
   letter in every half beat of the WAV.
 - The chart, the wording of the verdict, and the `mirror` command.
-- That the command passes each step's result to the next, and that a crash or a failing disk leaves
-  each file whole.
+- That the figures turn pink gradually, and not all at once.
+- That the command passes each step's result to the next.
+- **The saved files.** A duet that's too long for a WAV file changes nothing. Two runs in one folder
+  leave a duet and a score that match. A crash or a failing disk leaves each file whole, but may
+  leave the new duet beside the old score.
 
 Checked as it runs: every sample is checked against clipping as it's made.
