@@ -7,6 +7,16 @@
 - **Who takes the point when both arrive at once?** Nobody. The chime still rings.
 - **Do blades meet in passing, or at rest?** No. Both blades lift off the glass after each letter
   and land afresh for the next, even one that keeps its direction. At rest they stay off the glass.
+- **Can the partner cut in during a hold?** Not with a `/` among the tildes, since a `/` cues the
+  next letter. So `you~~/~~` makes the partner wait until the line is over. `yo/u~~~~` and a reply
+  that begins with `~` come in partway.
+- **Should a mirror reply meet hurried letters?** It doesn't. A reply lands half a beat behind its
+  cue, when a hurried letter has already lifted, so `/(mud)` and `(suds)` have no chime.
+- **Should the poses show a double letter?** They don't. UU has the same poses as a U that's held
+  for two panels, and only the caption, the chart and the sound tell them apart.
+- **Is an old score better than none?** A save that's stopped or fails after the duet leaves the old
+  score beside it, and they disagree until the next save. Removing the old score first would prevent
+  that, but would lose it.
 
 ## Rules that must always hold
 1. Anyone who knows semaphore can read each figure, seen from its front, and gets the letters that
@@ -27,11 +37,12 @@
   close on their own line. A held pause needs a letter after it.
 - Letters are A to Z in either case. Digits, accents and symbols are refused, since skipping them
   would change the word. The punctuation that's allowed is `. , ; : ! ? ' " - ‘ ’ “ ” – — …`.
+- A script is UTF-8, and its lines end in LF or CR LF. A CR alone doesn't end a comment or a title.
 - A chime is two octaves above its spot's note, and is damped as the blades part.
 - The blush grows with time, and faster at each chime. The last panel is always fully pink.
 - A duet longer than a WAV file can hold, about 6 hours and 45 minutes, has a chart but isn't saved.
-- Saving replaces duet.wav and then score.svg. Each is written whole or not at all, so a run that's
-  stopped between them leaves the old score.
+- Saving replaces duet.wav and then score.svg. Each is written whole or not at all. A run that's
+  stopped may leave a hidden file that ends in `.saving~`, which the next save there removes.
 - Runs that save in the same folder take turns, and the last one leaves both files. A run waits for
   as long as it takes, and says so after 10 seconds.
 - A pipe doesn't say where its script came from, so `cat take/score.svg | glass play - -o take` does
