@@ -26,6 +26,72 @@ test "play prints the chart of a file, or of standard input" with scenarios {
   })
 }
 
+fn expect_chart(script: Str, chart: Str) {
+  with_tool(() => {
+    expect run_command("play -", input: script) == CommandResult { stdout: chart }
+  })
+}
+
+test "a slash in a hold lets the partner cut in during it" with scenarios {
+  expect_chart(
+    "in: you~~/~~\nout: (cute)\n",
+    """
+      beat     1       5
+      inside   Y-O-U---------
+      outside             CUTE
+      chimes              121
+      point               ooo
+
+      4 chimes. Inside 0, outside 4. Outside wins.
+
+      """,
+  )
+
+  expect_chart(
+    "in: you/~~ too\nout: (cute)\n",
+    """
+      beat     1       5       9
+      inside   Y-O-U-----  T-O-O-
+      outside         CUTE
+      chimes          121
+      point           ooo
+
+      4 chimes. Inside 0, outside 4. Outside wins.
+
+      """,
+  )
+
+  expect_chart(
+    "in: u/!(~~~)\nout: u(~/~~)\nin: u\n",
+    """
+      beat     1       5
+      inside   U----  U-
+      outside     U----
+      chimes      2   2
+      point       o   i
+
+      4 chimes. Inside 2, outside 2. A draw.
+
+      """,
+  )
+}
+
+test "a slash after a hold, or in a held pause, cues the next letter" with scenarios {
+  expect_chart(
+    "in: you~~/ ~too\nout: us~/\nin: oh ~/~hi\nout: z\n",
+    """
+      beat     1       5       9       13      17
+      inside   Y-O-U-----    T-O-O-  O-H-      H-I-
+      outside                 U-S---            Z-
+      chimes                  11                21
+      point                   oi                oi
+
+      5 chimes. Inside 2, outside 3. Outside wins.
+
+      """,
+  )
+}
+
 test "play says what's wrong with a script, and where" with scenarios {
   with_tool(() => {
     expect run_command("play bad") == CommandResult {
