@@ -11,12 +11,12 @@ pub data Turn { is_inside: Bool, first: (Letter, Mark), rest: List<(Letter, Mark
 pub fn script_of(turns: [Turn]) -> Text {
   var source = "in: hi\n"
   for at, turn in turns {
-    var pieces = ([turn.first] + turn.rest).map(((letter, mark)) => marked(letter, mark))
+    var words = ([turn.first] + turn.rest).map(((letter, mark)) => marked(letter, mark)).join("")
     if turn.cut is some(cut) and turns.get(at + 1)?.is_inside == (not turn.is_inside) {
-      pieces.insert(Int(cut) % (pieces.size + 1), "/")
+      words.insert(Int(cut) % (words.size + 1), "/")
     }
 
-    source.add("{if turn.is_inside { "in" } else { "out" }}: {pieces.join("")}\n")
+    source.add("{if turn.is_inside { "in" } else { "out" }}: {words}\n")
   }
 
   source

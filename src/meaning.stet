@@ -56,10 +56,26 @@ spec fn marked_pause(words: [Char], number: Int) -> Int {
   marked_pause(before, number) + if counts { worth_after(before) } else { 0 }
 }
 
-// The number of letters before the /.
-spec fn marked_cue(words: [Char]) -> Int? {
+// Whether there's been a / since the last letter or ~.
+spec fn ends_in_cut(words: [Char]) -> Bool {
+  last = words.last() else return false
+  last == '/' or (not is_letter(last) and last != '~' and ends_in_cut(words[..words.size - 1]))
+}
+
+spec data MarkedCue { sign: Int, offset: Int }
+
+// A / cues the next letter, unless a ~ that holds a letter comes first. Then it cues that ~.
+spec fn marked_cue(words: [Char]) -> MarkedCue? {
   last = words.last() else return none
-  if last == '/' { letters_in(words).size } else { marked_cue(words[..words.size - 1]) }
+  before = words[..words.size - 1]
+  letters = letters_in(before).size
+  if last == '/' {
+    MarkedCue { sign: letters, offset: 0 }
+  } else if last == '~' and ends_in_word(before) and ends_in_cut(before) {
+    MarkedCue { sign: letters - 1, offset: marked_length(before, letters - 1) }
+  } else {
+    marked_cue(before)
+  }
 }
 
 // The signs are the written letters, in order, with their marked lengths and pauses, and each knows
@@ -76,7 +92,8 @@ spec fn are_signs_for(signs: [Sign], text: [Char], words: [Char]) -> Bool {
 spec fn says(line: Line, words: [Char]) -> Bool {
   opaque
   are_signs_for(line.signs, line.text, words)
-    and line.cue == (marked_cue(words) else (line.signs.size - 1))
+    and line.cue.sign == (marked_cue(words)?.sign else (line.signs.size - 1))
+    and line.cue.offset == (marked_cue(words)?.offset else 0)
 }
 
 spec fn may_follow(before: [Char], char: Char) -> Bool {

@@ -13,8 +13,12 @@ pub data Line {
   side: Side,
   text: List<Char>,  // The words and their punctuation, without the marks.
   signs: List<Sign>,
-  cue: Size,  // The sign that a reply comes in on. If it's past the last one, the reply waits.
+  cue: Cue,
 } where signs.size > 0
+
+// The moment that a reply comes in behind, which is `offset` ticks into one of the line's signs. If
+// that sign is past the last one, the reply waits.
+pub data Cue { sign: Size, offset: Size = 0 }
 
 pub data Sign {
   letter: Letter,
@@ -140,7 +144,7 @@ type LineReader {
   cut: Cut? = none,
 }
 
-data Cut { place: Place, sign: Size }
+data Cut { place: Place, cue: Cue }
 
 // Punctuation appears in the captions, and takes no time.
 fn is_punctuation(char: Char) -> Bool {
@@ -154,7 +158,10 @@ spec fn LineReader.has_read(self, words: [Char]) -> Bool {
     and (@pause == 0 and @signs.size > 0) == ends_in_word(words)
     and (@held_pause is not none) == ends_in_held_pause(words)
     and words.count_of('(') - words.count_of(')') == (if @hurry is none { 0 } else { 1 })
-    and @cut?.sign == marked_cue(words)
+    and @cut?.cue.sign == marked_cue(words)?.sign
+    and @cut?.cue.offset == marked_cue(words)?.offset
+    and (if @cut is some(cut) { cut.cue.sign <= @signs.size })
+    and (if ends_in_word(words) { ends_in_cut(words) == (@cut?.cue.sign == @signs.size) })
 }
 
 fn LineReader.read(edit self, char: Char, place: Place) {
@@ -171,7 +178,7 @@ fn LineReader.read(edit self, char: Char, place: Place) {
     '(' => fail place.mistake(:nested_hurry)
     ')' if @hurry is none => fail place.mistake(:unopened_hurry)
     ')' => @hurry = none
-    '/' if @cut is none => @cut = Cut { place, sign: @signs.size }
+    '/' if @cut is none => @cut = Cut { place, cue: Cue { sign: @signs.size } }
     '/' => fail place.mistake(:second_cut)
     ' ' | '\t' => {
       if is_in_word { @pause = step }
@@ -194,6 +201,6 @@ fn LineReader.finish(take self, side: Side, start: Place) -> Line {
   if @held_pause is some(place) { fail place.mistake(:pause_at_end) }
 
   if @text.last() == ' ' { _ = @text.pop() }
-  cue = @cut?.sign else (@signs.size - 1)
+  cue = @cut?.cue else Cue { sign: @signs.size - 1 }
   Line { side, text: @text, signs: @signs, cue }
 }

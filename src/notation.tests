@@ -28,10 +28,10 @@ test "a tilde holds the letter or the pause before it" {
 }
 
 test "the cue is the letter after the slash, or else the last one" {
-  expect parse("in: oh /hi\nout: u").lines[0].cue == 2
-  expect parse("in: oh/ hi\nout: u").lines[0].cue == 2
-  expect parse("in: oh hi\nout: u").lines[0].cue == 3
-  expect parse("in: oh hi /\nout: u").lines[0].cue == 4
+  expect parse("in: oh /hi\nout: u").lines[0].cue == Cue { sign: 2 }
+  expect parse("in: oh/ hi\nout: u").lines[0].cue == Cue { sign: 2 }
+  expect parse("in: oh hi\nout: u").lines[0].cue == Cue { sign: 3 }
+  expect parse("in: oh hi /\nout: u").lines[0].cue == Cue { sign: 4 }
 }
 
 test "a script has a title, comments and two speakers" {

@@ -48,14 +48,13 @@ spec fn entry(strokes: [Stroke], first: Int, cue: Int) -> Int {
   if strokes.get(first - 1) is some(last) { max(cue, last.end + 2) } else { cue }
 }
 
-// The tick at which the line before this one cues it: half a beat behind the letter at its cue, or
-// at its end.
+// The tick at which the line before this one cues it: half a beat behind its cue, or at its end.
 spec fn cue_for(parts: Parts, lines: [Line], number: Int) -> Int {
   line = lines.get(number - 1) else return 0
   strokes = strokes_of(parts, line.side)
   first = letter_count(lines[..number - 1], line.side)
-  if line.cue < line.signs.size {
-    (strokes.get(first + line.cue)?.start else 0) + 1
+  if line.cue.sign < line.signs.size {
+    (strokes.get(first + line.cue.sign)?.start else 0) + line.cue.offset + 1
   } else {
     strokes.get(first + line.signs.size - 1)?.end else 0
   }
@@ -101,7 +100,7 @@ pub fn schedule(script: Script) -> Parts {
     part.add(line, number, cue_tick)
 
     strokes = part.strokes[first..]
-    cue_tick = if strokes.get(line.cue) is some(cue) {
+    cue_tick = if strokes.get(line.cue.sign) is some(cue) {
       cue.start + reply_lag
     } else {
       strokes[strokes.size - 1].end

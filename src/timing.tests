@@ -39,3 +39,22 @@ test "a cleaner finishes one line, and rests a beat, before the next" {
   expect lanes("in: a\nin: b") == ["A-..B-", ""]
   expect lanes("in: /long\nout: a\nin: b") == ["L-O-N-G-..B-", ".A-"]
 }
+
+table Filler | text: Str {
+  beat       | "~"
+  half_beat  | "(~)"
+  comma      | ","
+  brackets   | "()"
+}
+
+test "a reply comes in half a beat behind a slash anywhere in a hold" (
+  before: List<Filler>,
+  after: List<Filler>,
+) {
+  so_far = each("~oh u", "(u)") + before.map(filler => filler.text).join("")
+  rest = after.map(filler => filler.text).join("") + each("~", "(~) too")
+  ticks_so_far = lanes("in: {so_far}")[0].size
+  [held, reply] = lanes("in: {so_far}/{rest}\nout: a")
+  expect held == lanes("in: {so_far}{rest}")[0]
+  expect reply == ".".repeat(ticks_so_far + 1) + "A-"
+}
