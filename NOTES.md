@@ -7,9 +7,6 @@
 - **Who takes the point when both arrive at once?** Nobody. The chime still rings.
 - **Do blades meet in passing, or at rest?** No. Both blades lift off the glass after each letter
   and land afresh for the next, even one that keeps its direction. At rest they stay off the glass.
-- **Can the partner cut in during a hold?** Not with a `/` among the tildes, since a `/` cues the
-  next letter. So `you~~/~~` makes the partner wait until the line is over. `yo/u~~~~` and a reply
-  that begins with `~` come in partway.
 - **Should a mirror reply meet hurried letters?** It doesn't. A reply lands half a beat behind its
   cue, when a hurried letter has already lifted, so `/(mud)` and `(suds)` have no chime.
 - **Should the poses show a double letter?** They don't. UU has the same poses as a U that's held
@@ -35,6 +32,8 @@
   a cue.
 - A line has at most one `/`, and the partner's line has to come next. Brackets don't nest, and
   close on their own line. A held pause needs a letter after it.
+- A `/` cues the next letter, unless a `~` that holds a letter comes first, and then it cues that
+  `~`. Punctuation and brackets in between make no difference. A `~` in a pause is never a cue.
 - Letters are A to Z in either case. Digits, accents and symbols are refused, since skipping them
   would change the word. The punctuation that's allowed is `. , ; : ! ? ' " - ‘ ’ “ ” – — …`.
 - A script is UTF-8, and its lines end in LF or CR LF. A CR alone doesn't end a comment or a title.

@@ -40,6 +40,7 @@ letter, unless a `/` says otherwise.
 | `you~~` | Hold the letter, for one more beat each. |
 | `~yes`, `oh ~no` | Hold the pause before a word. `(~)` is half a beat. |
 | `oh /mud` | The partner cuts in here, half a beat behind the M. |
+| `you~~/~~` | The partner cuts in during the hold, half a beat behind the third `~`. The U isn't broken. |
 | `bye /` | The partner waits until the line is over. |
 
 ## The game

@@ -169,7 +169,7 @@ fn LineReader.read(edit self, char: Char, place: Place) {
   is_in_word = @pause == 0 and not @signs.is_empty()
 
   match char {
-    '~' if is_in_word => @signs[@signs.size - 1].length += step
+    '~' if is_in_word => @hold(step)
     '~' => {
       @pause += step
       @held_pause = place
@@ -193,6 +193,17 @@ fn LineReader.read(edit self, char: Char, place: Place) {
       @held_pause = none
     }
   }
+}
+
+fn LineReader.hold(edit self, ticks: Length) {
+  held = @signs.size - 1
+
+  // A / that's still waiting for the next letter cues this part of the hold instead.
+  if edit @cut is some(cut) and cut.cue.sign > held {
+    cut.cue = Cue { sign: held, offset: @signs[held].length }
+  }
+
+  @signs[held].length += ticks
 }
 
 fn LineReader.finish(take self, side: Side, start: Place) -> Line {

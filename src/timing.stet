@@ -100,8 +100,8 @@ pub fn schedule(script: Script) -> Parts {
     part.add(line, number, cue_tick)
 
     strokes = part.strokes[first..]
-    cue_tick = if strokes.get(line.cue.sign) is some(cue) {
-      cue.start + reply_lag
+    cue_tick = if strokes.get(line.cue.sign) is some(cued) {
+      cued.start + line.cue.offset + reply_lag
     } else {
       strokes[strokes.size - 1].end
     }
