@@ -26,6 +26,7 @@
 6. The figures only ever get pinker.
 7. A script with a mistake is refused with its place, and no file is touched. The script that you
    name, or redirect with `<`, is never overwritten.
+8. A `/` never changes the letters, lengths or pauses of its own line.
 
 ## Other rules
 - A cleaner always rests at least a beat between their own lines, even if that makes them late for

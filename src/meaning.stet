@@ -96,6 +96,19 @@ spec fn says(line: Line, words: [Char]) -> Bool {
     and line.cue.offset == (marked_cue(words)?.offset else 0)
 }
 
+// Wherever a / is put, its line has the same letters, lengths and pauses as without it.
+pub proof fn a_cut_changes_no_sign(before: [Char], after: [Char], number: Int) {
+  spec cut = before + ['/'] + after
+  spec plain = before + after
+  claim letters_in(cut) == letters_in(plain) and ends_in_word(cut) == ends_in_word(plain)
+  claim marked_length(cut, number) == marked_length(plain, number)
+  claim marked_pause(cut, number) == marked_pause(plain, number)
+
+  if not after.is_empty() {
+    a_cut_changes_no_sign(before, after[..after.size - 1], number)
+  }
+}
+
 spec fn may_follow(before: [Char], char: Char) -> Bool {
   match char {
     '(' => not is_hurried(before)

@@ -122,6 +122,11 @@ fn read_line(side: Side, words: [Char], start: Place, words_column: Int) -> (Lin
   claim if succeeds { result.0.side == side and says(result.0, words) }
   claim if succeeds { (result.1 is none) == (marked_cue(words) is none) }
 
+  // A letter is still on the glass at its cue.
+  claim if succeeds and result.0.signs.get(result.0.cue.sign) is some(cued) {
+    result.0.cue.offset < cued.length
+  }
+
   var reader = LineReader {}
   for offset, char in words {
     invariant every at in 0..offset { may_follow(words[..at], words[at]) }
@@ -160,7 +165,9 @@ spec fn LineReader.has_read(self, words: [Char]) -> Bool {
     and words.count_of('(') - words.count_of(')') == (if @hurry is none { 0 } else { 1 })
     and @cut?.cue.sign == marked_cue(words)?.sign
     and @cut?.cue.offset == marked_cue(words)?.offset
-    and (if @cut is some(cut) { cut.cue.sign <= @signs.size })
+    and (if @cut is some(cut) {
+      cut.cue.sign <= @signs.size and cut.cue.offset < (@signs.get(cut.cue.sign)?.length else 1)
+    })
     and (if ends_in_word(words) { ends_in_cut(words) == (@cut?.cue.sign == @signs.size) })
 }
 
