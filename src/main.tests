@@ -206,6 +206,23 @@ fn saved_in(folder: Str) -> (List<u8>?, List<u8>?) {
   (scenarios.read_file_bytes("{folder}/duet.wav"), scenarios.read_file_bytes("{folder}/score.svg"))
 }
 
+fn limit_file_size(bytes: Int) {
+  scenarios.main_host().edit_disk(disk => { disk.max_file_size = bytes })
+}
+
+test "a score that can't be written doesn't leave the new duet beside the old one" with scenarios {
+  with_tool(() => {
+    expect run_command("play - -o take", input: "in: (a)").exit_code == 0
+    before = saved_in("take")
+
+    // The duet fits, but not a score with this title.
+    limit_file_size(40_000)
+    script = "title: {"x".repeat(40_000)}\nout: (b)"
+    expect run_command("play - -o take", input: script).exit_code == 3
+    expect saved_in("take") == before
+  })
+}
+
 test "whatever fails, each file is the old one or the new one, and the duet goes first"
     with scenarios {
   with_tool(() => {
