@@ -223,8 +223,7 @@ test "a score that can't be written doesn't leave the new duet beside the old on
   })
 }
 
-test "whatever fails, each file is the old one or the new one, and the duet goes first"
-    with scenarios {
+test "whatever fails, each file is whole, and a score is beside its own duet" with scenarios {
   with_tool(() => {
     expect run_command("play - -o take", input: "in: (a)").exit_code == 0
     expect run_command("play - -o expected", input: "out: (b)").exit_code == 0
@@ -233,8 +232,19 @@ test "whatever fails, each file is the old one or the new one, and the duet goes
     outcome = simulate(() => run_command("play - -o take", input: "out: (b)"))
 
     left = saved_in("take")
-    expect left == after
-      or (outcome.exit_code != 0 and (left == before or left == (after.0, before.1)))
+    unfinished = [before, (before.0, none), (after.0, none)]
+    expect left == after or (outcome.exit_code != 0 and unfinished.has(left))
+  })
+}
+
+test "a run that can't write all of the sound leaves the old pair" with scenarios {
+  with_tool(() => {
+    expect run_command("play - -o take", input: "in: (a)").exit_code == 0
+    before = saved_in("take")
+    limit_file_size(44 + 5 * 9450 * 4 - each(1, 1000, 100_000))
+    expect run_command("play good -o take")
+      == CommandResult { exit_code: 3, stderr: "glass: \"take/duet.wav\": it's too large\n" }
+    expect saved_in("take") == before
   })
 }
 
