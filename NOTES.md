@@ -11,9 +11,6 @@
   cue, when a hurried letter has already lifted, so `/(mud)` and `(suds)` have no chime.
 - **Should the poses show a double letter?** They don't. UU has the same poses as a U that's held
   for two panels, and only the caption, the chart and the sound tell them apart.
-- **Is an old score better than none?** A save that's stopped or fails after the duet leaves the old
-  score beside it, and they disagree until the next save. Removing the old score first would prevent
-  that, but would lose it.
 
 ## Rules that must always hold
 1. Anyone who knows semaphore can read each figure, seen from its front, and gets the letters that
@@ -27,6 +24,7 @@
 7. A script with a mistake is refused with its place, and no file is touched. The script that you
    name, or redirect with `<`, is never overwritten.
 8. A `/` never changes the letters, lengths or pauses of its own line.
+9. However a run ends, it never leaves one script's duet beside another's score.
 
 ## Other rules
 - A cleaner always rests at least a beat between their own lines, even if that makes them late for
@@ -41,8 +39,10 @@
 - A chime is two octaves above its spot's note, and is damped as the blades part.
 - The blush grows with time, and faster at each chime. The last panel is always fully pink.
 - A duet longer than a WAV file can hold, about 6 hours and 45 minutes, has a chart but isn't saved.
-- Saving replaces duet.wav and then score.svg. Each is written whole or not at all. A run that's
-  stopped may leave a hidden file that ends in `.saving~`, which the next save there removes.
+- The old pair stays until both new files have been written. Then the old score is removed, the duet
+  is replaced, and the new score is put beside it. So a run that fails or is stopped may leave a
+  duet with no score, but never part of a file. One that's stopped may also leave hidden files that
+  end in `.saving~`, which the next save there removes.
 - Runs that save in the same folder take turns, and the last one leaves both files. A run waits for
   as long as it takes, and says so after 10 seconds.
 - A pipe doesn't say where its script came from, so `cat take/score.svg | glass play - -o take` does

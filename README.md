@@ -86,10 +86,10 @@ Proved, for every input:
   every pair of letters, from their times and their arms' directions (src/scoring.stet).
 - **What each panel is drawn from.** It has its own number, the panel just before it, each cleaner's
   points so far, and a blush that never falls and ends at 100%.
-- **Saving.** No file or folder is changed unless the script was accepted. A file is only saved
-  after its folder has been locked, and after the system has said that it isn't the script's own
-  file. That doesn't cover a script that comes through a pipe, or a file that another program moves
-  in the meantime.
+- **Saving.** No file or folder is changed unless the script was accepted. A file is only saved or
+  removed after the output folder has been locked, and after the system has said that it isn't the
+  script's own file. That doesn't cover a script that comes through a pipe, or a file that another
+  program moves in the meantime.
 
 The proofs stop at those values, and say nothing of a run that panics or runs out of memory. Only
 tested:
@@ -107,7 +107,8 @@ tested:
 - That the figures turn pink gradually, and not all at once.
 - That the command passes each step's result to the next.
 - **The saved files.** A duet that's too long for a WAV file changes nothing. Two runs in one folder
-  leave a duet and a score that match. A crash or a failing disk leaves each file whole, but may
-  leave the new duet beside the old score.
+  leave a duet and a score that match. A crash or a failing disk leaves each file whole or absent.
+  It may leave a duet with no score, but never with another script's, and the old pair stays until
+  the new sound is finished.
 
 Checked as it runs: every sample is checked against clipping as it's made.

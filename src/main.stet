@@ -1,5 +1,7 @@
 // The command line. Only this module reads or writes anything.
 import cli
+import file_changes { Writer, save_by_writer }
+import file_details
 import io
 import system
 import ./card
@@ -63,22 +65,35 @@ fn play(file: cli.FileOrDash, out: Path?) {
 }
 
 fn save(script: notation.Script, panels: [duet.Panel], folder: Path, script_path: Path) {
-  // A file is only ever replaced whole, and never if it's the script.
-  claim never uses files except [files.read, io.make_folders, io.lock, io.save_with]
-  claim before io.save_with(path, _, _) { io.is_same_file(script_path, path) returned false }
+  // A file is only ever replaced whole or removed, and never if it's the script.
+  claim never uses files except [
+    files.read,
+    io.make_folders,
+    io.lock,
+    io.remove,
+    save_by_writer,
+    Writer.add,
+    Writer.sync,
+  ]
+  claim before save_by_writer(path, _, _) { io.is_same_file(script_path, path) returned false }
+  claim before io.remove(path, _) { io.is_same_file(script_path, path) returned false }
 
   // Runs take turns in a folder, so that its duet and its score come from the same one.
-  claim before io.save_with(_, _, _) {
+  claim before save_by_writer(_, _, _) {
+    any io.lock(locked, _, is_shared) returned _ { locked == folder and not is_shared }
+  }
+
+  claim before io.remove(_, _) {
     any io.lock(locked, _, is_shared) returned _ { locked == folder and not is_shared }
   }
 
   // A duet that's too long touches nothing.
   claim before io.make_folders(_, _) { sound.header returned _ }
   claim before io.lock(_, _, _) { io.make_folders returned _ }
-  claim before io.save_with(_, _, _) { sound.header returned _ }
+  claim before save_by_writer(_, _, _) { sound.header returned _ }
 
-  wav: Path = "{folder}/duet.wav"
-  svg: Path = "{folder}/score.svg"
+  wav = destination("{folder}/duet.wav")
+  svg = destination("{folder}/score.svg")
   if io.is_same_file(script_path, wav) or io.is_same_file(script_path, svg) {
     fail Failure.mistake("saving in that folder would overwrite the script")
   }
@@ -89,12 +104,25 @@ fn save(script: notation.Script, panels: [duet.Panel], folder: Path, script_path
 
   io.make_folders(folder)
   _lock = io.lock(folder)
-  io.save_with(wav, add => {
-    add(header)
-    sound.play(panels, add)
-  })
 
-  io.save_with(svg, add => card.draw(script, panels, add))
+  // Each file takes its place as its block ends, so the duet goes first and the score last. The old
+  // score has to be gone by then, but it stays until both new files are safely on the disk.
+  save_by_writer(svg, picture => {
+    card.draw(script, panels, bytes => picture.add(bytes))
+    picture.sync()
+    save_by_writer(wav, recording => {
+      recording.add(header)
+      sound.play(panels, bytes => recording.add(bytes))
+      recording.sync()
+      io.remove(svg)
+    })
+  })
+}
+
+// An output that's a link stays one, and is saved where it leads. The limits in package.stet keep
+// that inside the folder.
+fn destination(path: Path) -> Path {
+  if io.stat_no_follow(path)?.kind == :link { file_details.resolve_link(path) } else { path }
 }
 
 fn mirror(words: [Text]) {

@@ -1,4 +1,6 @@
 // These tests run the real main on a simulated machine.
+import file_details
+import io
 import server/scenarios { CommandResult, run_command, start_command }
 import ./banter { Turn }
 
@@ -172,6 +174,13 @@ test "play saves the duet and the score in the folder that it's given" with scen
   })
 }
 
+test "the folder can be spelled in any way" with scenarios {
+  with_tool(() => {
+    expect run_command("play good -o {each("take/", "take/.", "./take/./")}").exit_code == 0
+    expect saved_in("take") is (some(_), some(_))
+  })
+}
+
 test "a script that's refused leaves the last duet alone" with scenarios {
   with_tool(() => {
     scenarios.write_file("take/duet.wav", "the last duet")
@@ -202,8 +211,22 @@ test "a folder that can't be made is reported" with scenarios {
   with_tool(() => { expect run_command("play good -o bad/take").exit_code == 3 })
 }
 
-fn saved_in(folder: Str) -> (List<u8>?, List<u8>?) {
-  (scenarios.read_file_bytes("{folder}/duet.wav"), scenarios.read_file_bytes("{folder}/score.svg"))
+// Unlike `scenarios.read_file_bytes`, this follows links.
+fn contents(path: Path) -> List<u8>? {
+  real_path = try scenarios.main_host().edit_disk(disk => {
+    with Fs, Disk, FileInfo, FileControl = edit disk {
+      some(io.real_path(path)) catch e {
+        if e.reason is not :missing { panic("only a missing file can't be found") }
+        none
+      }
+    }
+  })
+
+  scenarios.read_file_bytes(real_path.trim_prefix("/here/"))
+}
+
+fn saved_in(folder: Path) -> (List<u8>?, List<u8>?) {
+  (contents("{folder}/duet.wav"), contents("{folder}/score.svg"))
 }
 
 fn limit_file_size(bytes: Int) {
@@ -245,6 +268,24 @@ test "a run that can't write all of the sound leaves the old pair" with scenario
     expect run_command("play good -o take")
       == CommandResult { exit_code: 3, stderr: "glass: \"take/duet.wav\": it's too large\n" }
     expect saved_in("take") == before
+  })
+}
+
+fn make_link(target: Path, at: Path) {
+  scenarios.main_host().edit_disk(disk => {
+    with Fs, Disk, FileInfo, FileControl = edit disk {
+      file_details.make_symlink(target, at) catch _ { panic("the name is free") }
+    }
+  })
+}
+
+test "a score that's a link is saved where it leads" with scenarios {
+  with_tool(() => {
+    scenarios.write_file("take/cards/{each("today", "other")}", "an old score")
+    make_link("cards/today", at: "take/score.svg")
+    expect run_command("play good -o take") == run_command("play good -o expected")
+    expect contents("take/score.svg") == scenarios.read_file_bytes("expected/score.svg")
+    expect contents("take/cards/today") == contents("expected/score.svg")
   })
 }
 

@@ -37,3 +37,8 @@ for name in duet.wav score.svg; do
   [ "$code" = 1 ]
   grep -q 'would overwrite the script' error
 done
+
+# The old score is removed along the way, but the new one still gets its permissions.
+chmod 600 take/score.svg
+rounds 1 | "$PROGRAM" play - -o take > /dev/null
+ls -l take/score.svg | grep -q '^-rw-------'
