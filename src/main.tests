@@ -289,6 +289,19 @@ test "a score that's a link is saved where it leads" with scenarios {
   })
 }
 
+test "a score that's a link to the duet is refused" with scenarios {
+  with_tool(() => {
+    scenarios.write_file("take/duet.wav", "the last duet")
+    make_link("duet.wav", at: "take/score.svg")
+    expect run_command("play good -o take") == CommandResult {
+      exit_code: 3,
+      stderr: "glass: duet.wav and score.svg lead to the same file. Remove the link\n",
+    }
+
+    expect scenarios.read_file("take/duet.wav") == "the last duet"
+  })
+}
+
 test "two runs that save in one folder leave the duet and the score of one script" with scenarios {
   with_tool(() => {
     scenarios.check_concurrent(
