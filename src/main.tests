@@ -1,6 +1,7 @@
 // These tests run the real main on a simulated machine.
 import file_details
 import io
+import system
 import server/scenarios { CommandResult, run_command, start_command }
 import ./banter { Turn }
 
@@ -299,6 +300,49 @@ test "a score that's a link to the duet is refused" with scenarios {
     }
 
     expect scenarios.read_file("take/duet.wav") == "the last duet"
+  })
+}
+
+test "wherever links lead, both files are right or the run is refused" with scenarios {
+  // Each output is a link to one of these, unless that's its own name.
+  duet_at = each("duet.wav", "score.svg", "spare", "old/spare")
+  score_at = each("duet.wav", "score.svg", "spare", "old/spare")
+  is_loop = duet_at == "score.svg" and score_at == "duet.wav"
+  is_shared = duet_at == score_at or duet_at == "score.svg" or score_at == "duet.wav"
+  has_files = each(false, true)
+  with_tool(() => {
+    scenarios.write_file("take/old/notes", "")
+    if has_files {
+      for name in ["spare", "old/spare"] { scenarios.write_file("take/{name}", name) }
+    }
+
+    for (name, target) in [("duet.wav", duet_at), ("score.svg", score_at)] {
+      if target != name {
+        spelling = each("", "old/../") + target
+        make_link(system.any_path(spelling), at: system.any_path("take/{name}"))
+      } else if has_files {
+        scenarios.write_file("take/{name}", name)
+      }
+    }
+
+    before = if is_loop { none } else { some(saved_in("take")) }
+    expect run_command("play - -o take", input: "in: (a)").exit_code
+      == if is_shared { 3 } else { 0 }
+    expect run_command("play - -o expected", input: "in: (a)").exit_code == 0
+    if before is some(pair) {
+      expect saved_in("take") == if is_shared { pair } else { saved_in("expected") }
+    }
+  })
+}
+
+test "a link by another spelling is refused on a disk that ignores case" with scenarios {
+  with_tool(() => {
+    scenarios.main_host().edit_disk(disk => { disk.ignores_case = true })
+    scenarios.write_file("take/{each("duet.wav", "notes")}", "")
+    make_link("DUET.WAV", at: "take/score.svg")
+    before = saved_in("take")
+    expect run_command("play good -o take").exit_code == 3
+    expect saved_in("take") == before
   })
 }
 
