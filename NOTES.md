@@ -25,6 +25,7 @@
    name, or redirect with `<`, is never overwritten.
 8. A `/` never changes the letters, lengths or pauses of its own line.
 9. However a run ends, it never leaves one script's duet beside another's score.
+10. If a run that saves exits with 0, duet.wav holds the sound and score.svg the picture.
 
 ## Other rules
 - A cleaner always rests at least a beat between their own lines, even if that makes them late for
@@ -43,6 +44,8 @@
   is replaced, and the new score is put beside it. So a run that fails or is stopped may leave a
   duet with no score, but never part of a file. One that's stopped may also leave hidden files that
   end in `.saving~`, which the next save there removes.
+- An output that's a link is saved where it leads, which has to be in the folder. If duet.wav and
+  score.svg lead to one file, even a missing one, the run is refused with exit code 3.
 - Runs that save in the same folder take turns, and the last one leaves both files. A run waits for
   as long as it takes, and says so after 10 seconds.
 - A pipe doesn't say where its script came from, so `cat take/score.svg | glass play - -o take` does

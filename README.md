@@ -109,6 +109,6 @@ tested:
 - **The saved files.** A duet that's too long for a WAV file changes nothing. Two runs in one folder
   leave a duet and a score that match. A crash or a failing disk leaves each file whole or absent.
   It may leave a duet with no score, but never with another script's, and the old pair stays until
-  the new sound is finished.
+  the new sound is finished. Outputs that are links to one file are refused.
 
 Checked as it runs: every sample is checked against clipping as it's made.

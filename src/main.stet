@@ -31,6 +31,8 @@ type Failure = mistake(Text) | cannot_read(Text) | cannot_write(Text)
 // This leads to the script's file after `play - < FILE`.
 const standard_input: Path = "/dev/stdin"
 
+const one_file_for_both = "duet.wav and score.svg lead to the same file. Remove the link"
+
 // Only `save` changes any file, and only `play` calls it.
 claim never uses files except [files.read, save]
 claim never uses save except [play]
@@ -104,6 +106,7 @@ fn save(script: notation.Script, panels: [duet.Panel], folder: Path, script_path
 
   io.make_folders(folder)
   _lock = io.lock(folder)
+  if io.is_same_file(wav, svg) { fail Failure.cannot_write(one_file_for_both) }
 
   // Each file takes its place as its block ends, so the duet goes first and the score last. The old
   // score has to be gone by then, but it stays until both new files are safely on the disk.
@@ -116,6 +119,12 @@ fn save(script: notation.Script, panels: [duet.Panel], folder: Path, script_path
       recording.sync()
       io.remove(svg)
     })
+
+    // Links to a file that was missing can only be compared now that the duet has made it.
+    if io.is_same_file(wav, svg) {
+      io.remove(wav)
+      fail Failure.cannot_write(one_file_for_both)
+    }
   })
 }
 

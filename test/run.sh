@@ -38,6 +38,18 @@ for name in duet.wav score.svg; do
   grep -q 'would overwrite the script' error
 done
 
+# Neither output replaces the other through a link, even if its target isn't there yet.
+for link in 'duet.wav linked/score.svg' 'score.svg linked/duet.wav'; do
+  mkdir linked
+  ln -s $link
+  code=0
+  rounds 1 | "$PROGRAM" play - -o linked > /dev/null 2> error || code=$?
+  [ "$code" = 3 ]
+  grep -q 'lead to the same file' error
+  [ "$(ls -A linked | wc -l)" -eq 1 ]
+  rm -r linked
+done
+
 # The old score is removed along the way, but the new one still gets its permissions.
 chmod 600 take/score.svg
 rounds 1 | "$PROGRAM" play - -o take > /dev/null
