@@ -95,6 +95,46 @@ test "a slash after a hold, or in a held pause, cues the next letter" with scena
   )
 }
 
+test "a lone CR ends a title or a comment" with scenarios {
+  expect_chart(
+    "title: T\rin: um\nout: us\n",
+    """
+      beat     1
+      inside   U-M-
+      outside     U-S-
+      chimes
+      point
+
+      0 chimes. Inside 0, outside 0. A draw.
+
+      """,
+  )
+
+  expect_chart(
+    "# note\rin: /um\r# another\rout: us\r",
+    """
+      beat     1
+      inside   U-M-
+      outside   U-S-
+      chimes    2 2
+      point     o o
+
+      4 chimes. Inside 0, outside 4. Outside wins.
+
+      """,
+  )
+}
+
+test "CR, CR LF and LF each count once in a mistake's line number" with scenarios {
+  with_tool(() => {
+    scenarios.write_file("mixed.glass", "# note\rin: hi\r\n\nout: at 8\n")
+    expect run_command("play mixed.glass") == CommandResult {
+      exit_code: 1,
+      stderr: "glass: mixed.glass:4:9: there's no sign for this character. Use the letters A to Z, and spell numbers out\n",
+    }
+  })
+}
+
 test "play says what's wrong with a script, and where" with scenarios {
   with_tool(() => {
     expect run_command("play bad") == CommandResult {
