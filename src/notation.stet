@@ -114,7 +114,12 @@ pub fn parse(source: Str) -> Script {
   script
 }
 
-fn rows_of(source: Str) -> List<Str> { source.trim_prefix("\u{feff}").lines() }
+fn rows_of(source: Str) -> List<Str> {
+  // No line is hidden inside another, where a comment or a title would swallow it.
+  claim every row in result { not row.has('\r') and not row.has('\n') }
+
+  source.trim_prefix("\u{feff}").lines()
+}
 
 // Also returns where the line's / is.
 fn read_line(side: Side, words: [Char], start: Place, words_column: Int) -> (Line, Place?) {

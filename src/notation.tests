@@ -98,6 +98,39 @@ test "a stray character is refused at its own place" (turns: List<Turn>, row: u8
   expect parse(rows.map(each => Text.from_chars(each)).join("\n")) fails found and found == mistake
 }
 
+table Ending | text: Str {
+  lf         | "\n"
+  cr_lf      | "\r\n"
+  cr         | "\r"
+}
+
+table Row | text: Str {
+  blank   | ""
+  comment | "# in: no"
+  inside  | "in: um"
+  outside | "out: us"
+}
+
+test "however lines end, each is read and counted once" (rows: List<(Row, Ending)>, first: Ending) {
+  var source = "title: T{first.text}", spoken = List<Text>()
+  for (row, ending) in rows {
+    // The space keeps a blank line's LF from joining the CR before it.
+    if source.ends_with("\r") and row == :blank and ending == :lf { source.add(" ") }
+    source.add(row.text + ending.text)
+    if row is :inside | :outside { spoken.push(row.name) }
+  }
+
+  script = parse("{source}in: a{each("", "\n", "\r\n", "\r")}")
+  expect script.title == "T"
+  expect script.lines.map(line => copy line.side.name) == spoken + ["inside"]
+
+  line = rows.size + 2
+  expect parse("{source}in: 8") fails found
+    and found == Mistake { line, column: 5, problem: :no_sign }
+  expect decode(concat([source, [u8(0xff)]])) fails found
+    and found == Mistake { line, column: 1, problem: :not_utf8 }
+}
+
 test "the punctuation is what NOTES.md lists, and the letters are A to Z" {
   chars = List.filled_by(0x2200, code => Char.of(u32(code)) else panic("it's below the surrogates"))
   expect Text.from_chars(chars.filter(is_punctuation)) == "!\"',-.:;?–—‘’“”…"
