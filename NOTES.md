@@ -26,6 +26,7 @@
 8. A `/` never changes the letters, lengths or pauses of its own line.
 9. However a run ends, it never leaves one script's duet beside another's score.
 10. If a run that saves exits with 0, duet.wav holds the sound and score.svg the picture.
+11. Every line that's written for a cleaner is signalled, or the script is refused with its place.
 
 ## Other rules
 - A cleaner always rests at least a beat between their own lines, even if that makes them late for
@@ -36,7 +37,8 @@
   `~`. Punctuation and brackets in between make no difference. A `~` in a pause is never a cue.
 - Letters are A to Z in either case. Digits, accents and symbols are refused, since skipping them
   would change the word. The punctuation that's allowed is `. , ; : ! ? ' " - ‘ ’ “ ” – — …`.
-- A script is UTF-8, and its lines end in LF or CR LF. A CR alone doesn't end a comment or a title.
+- A script is UTF-8, and its lines end in LF, CR LF or a lone CR, in any mix. Each counts once in a
+  mistake's line number. No other character ends a line.
 - A chime is two octaves above its spot's note, and is damped as the blades part.
 - The blush grows with time, and faster at each chime. The last panel is always fully pink.
 - A duet longer than a WAV file can hold, about 6 hours and 45 minutes, has a chart but isn't saved.

@@ -114,11 +114,17 @@ pub fn parse(source: Str) -> Script {
   script
 }
 
+// A line ends in LF, CR LF or a lone CR.
 fn rows_of(source: Str) -> List<Str> {
   // No line is hidden inside another, where a comment or a title would swallow it.
   claim every row in result { not row.has('\r') and not row.has('\n') }
 
-  source.trim_prefix("\u{feff}").lines()
+  var rows = List<Str>()
+  for line in source.trim_prefix("\u{feff}").lines() {
+    for row in line.split('\r') { rows.push(row) }
+  }
+
+  rows
 }
 
 // Also returns where the line's / is.
