@@ -196,6 +196,21 @@ test "the captions go through the words, and the dialogue says where each line b
     == "1 INSIDE Oh, hi! 2 OUTSIDE Me? 7 INSIDE No."
 }
 
+fn expect_captions_in_their_halves(source: Str) {
+  card = svg.read(card_of(source))
+  for (side, left, right) in [("inside", 1.0, 190.0), ("outside", 190.0, 379.0)] {
+    for figure in card.all(side) {
+      caption = figure.named("text").first() else continue
+      (middle, reach) = (figure.numbers("transform")[0], onlooker.caption_width(caption) / 2.0)
+      expect left <= middle - reach and middle + reach <= right
+    }
+  }
+}
+
+test "a caption of wide letters stays in its cleaner's half" {
+  expect_captions_in_their_halves("in: WWWWWWWWWWWWWW")
+}
+
 test "the panels are numbered in reading order, and none is hidden" (turns: List<Turn>) {
   card = svg.read(card_of(banter.script_of(turns)))
   briefing = card.one("briefing")

@@ -108,6 +108,37 @@ pub fn moves(before: [Direction], after: [Direction]) -> List<List<Direction>> {
     .filter(path => path.size > 1)
 }
 
+// The characters of each width in Liberation Sans Bold, which stands in for the card's fonts. These
+// are from the font's file, whose em is 2,048.
+const widths: List<(Text, Int)> = [
+  ("'", 487),
+  ("I,.‘’", 569),
+  ("!-:;", 682),
+  ("\"", 971),
+  ("“”", 1024),
+  ("J–", 1139),
+  ("FLTZ?", 1251),
+  ("EPSVXY", 1366),
+  ("ABCDHKNRU", 1479),
+  ("GOQ", 1593),
+  ("M", 1706),
+  ("W", 1933),
+  ("—…", 2048),
+]
+
+pub fn caption_width(caption: Element) -> F64 {
+  var total = 0.0
+  for part in caption.children {
+    size = part.numbers("font-size").first() else caption.numbers("font-size")[0]
+    for char in part.text.chars {
+      (_, units) = widths.first_where(each => each.0.chars.has(char)) else panic("it's in the font")
+      total += F64(units) * size / 2048.0 + caption.numbers("letter-spacing")[0]
+    }
+  }
+
+  total
+}
+
 // How far red is ahead of green in a figure's face, overalls and sleeve. It's 0 for a grey.
 pub fn pinkness(figure: Element) -> List<Int> {
   complexion(figure).map(((red, green, _)) => red - green)
