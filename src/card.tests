@@ -211,6 +211,16 @@ test "a caption of wide letters stays in its cleaner's half" {
   expect_captions_in_their_halves("in: WWWWWWWWWWWWWW")
 }
 
+type Repeats = Int where 1 <= it <= 12
+
+test "any caption stays in its cleaner's half" (runs: List<(u8, Repeats)>) {
+  chars = "W—…MABCDEFGHIJKLNOPQRSTUVXYZ.,;:!?'\"-‘’“”–".char_list()
+  word = runs.first_items(4)
+    .map(((pick, repeats)) => "{chars[Int(pick) % chars.size]}".repeat(repeats))
+    .join("")
+  expect_captions_in_their_halves("in: a{word}\nout: {word.lower_ascii()}w")
+}
+
 test "the panels are numbered in reading order, and none is hidden" (turns: List<Turn>) {
   card = svg.read(card_of(banter.script_of(turns)))
   briefing = card.one("briefing")
