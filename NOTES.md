@@ -40,6 +40,8 @@
 - A script is UTF-8, and its lines end in LF, CR LF or a lone CR, in any mix. Each counts once in a
   mistake's line number. No other character ends a line.
 - A chime is two octaves above its spot's note, and is damped as the blades part.
+- A caption has at most 11 characters of its word, and fewer if they wouldn't fit in the cleaner's
+  half. Dots show where it's cut. It's measured for Helvetica or Arial, which the card asks for.
 - The blush grows with time, and faster at each chime. The last panel is always fully pink.
 - A duet longer than a WAV file can hold, about 6 hours and 45 minutes, has a chart but isn't saved.
 - The old pair stays until both new files have been written. Then the old score is removed, the duet

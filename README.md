@@ -96,9 +96,9 @@ The proofs stop at those values, and say nothing of a run that panics or runs ou
 tested:
 - That the alphabet is real semaphore, and that the notes and chimes are in tune.
 - **The picture.** Tests read the SVG of generated scripts back: each figure's pose and color, its
-  arrows, the partner's dots, the stars, the banner, the tally, the captions' letters and notes, and
-  the order of the panels. Examples cover the key, the dialogue, the captions' words and each
-  cleaner's half. The arrows are tried for every pair of poses, and the pink for every step.
+  arrows, the partner's dots, the stars, the banner, the tally, the captions' letters, notes and
+  widths, and the order of the panels. Examples cover the key, the dialogue, the captions' words and
+  each cleaner's half. The arrows are tried for every pair of poses, and the pink for every step.
 - **The sound.** The mix is compared with a model that has one squeak for each blade's stroke and
   one chime for each meeting. A held letter sounds the same whatever the partner does.
 - **That the two agree.** test/agree.py runs the built program on the exchanges and the alphabet. It

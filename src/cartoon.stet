@@ -138,24 +138,66 @@ fn Cartoon.half(self, side: Side, script: Script) -> Html {
     """
 }
 
+// A caption's font sizes.
+const word_size = 15
+const letter_size = 27
+
 // The word being signalled, with its current letter picked out, and that letter's notes.
 fn caption(side: Side, stroke: Stroke, script: Script) -> Html {
   text = script.lines[stroke.line].text
   (before, after) = rest_of_word(text, stroke.position)
   notes = glass.chord(side, stroke.letter).sorted_by(spot => Int(spot)).map(spot => spot.note())
   """
-    <text y="121" font-size="15" font-weight="bold" letter-spacing="1"><tspan fill="#2c3644">{before}</tspan><tspan class="letter" font-size="27" fill="{figure.blade_color(side)}">{stroke.letter.capital()}</tspan><tspan fill="#a3aeba">{after}</tspan></text>
+    <text y="121" font-size="{word_size}" font-weight="bold" letter-spacing="1"><tspan fill="#2c3644">{before}</tspan><tspan class="letter" font-size="{letter_size}" fill="{figure.blade_color(side)}">{stroke.letter.capital()}</tspan><tspan fill="#a3aeba">{after}</tspan></text>
     <text class="notes" y="140" font-size="12" fill="#5a6675">{notes.join(" + ")}</text>
     """
 }
 
-// How many characters fit under a figure, beside the current letter.
+// The most characters that a caption has beside the current letter.
 const caption_room = 10
 
-// What's before and after one letter in its word. A long word is cut short with dots.
+// This leaves two pixels at each side of a cleaner's half.
+const max_caption_width = width / 2 - 4
+
+// What's before and after one letter in its word. A word that's too long or too wide is cut short
+// with dots.
 fn rest_of_word(text: [Char], position: Size) -> (Text, Text) {
+  for room in reverse 0..=caption_room {
+    (before, after) = neighbors(text, position, room)
+    millipixels = advance(text[position].upper_ascii(), letter_size)
+      + (before + after).char_list().sum(char => advance(char, word_size))
+    if millipixels <= 1000 * max_caption_width { return (before, after) }
+  }
+
+  panic("any letter fits between two sets of dots")
+}
+
+// The thousandths of a pixel that a character takes in a caption, with its pixel of letter spacing.
+fn advance(char: Char, font_size: Int) -> Int { bold_width(char) * font_size + 1000 }
+
+// In thousandths of the font's size. Helvetica Bold and Arial Bold have the same widths.
+fn bold_width(char: Char) -> Int {
+  match char {
+    '\'' => 238
+    'I' | '.' | ',' | '‘' | '’' => 278
+    '!' | '-' | ':' | ';' => 333
+    '"' => 474
+    '“' | '”' => 500
+    'J' | '–' => 556
+    'F' | 'L' | 'T' | 'Z' | '?' => 611
+    'E' | 'P' | 'S' | 'V' | 'X' | 'Y' => 667
+    'A' | 'B' | 'C' | 'D' | 'H' | 'K' | 'N' | 'R' | 'U' => 722
+    'G' | 'O' | 'Q' => 778
+    'M' => 833
+    'W' => 944
+    else => 1000  // The long dash and the dots.
+  }
+}
+
+// Up to `room` characters of the word round one letter, with dots where it goes on.
+fn neighbors(text: [Char], position: Size, room: Size) -> (Text, Text) {
   var from = position, to = position + 1
-  for _ in 0..caption_room {
+  for _ in 0..room {
     can_grow_back = from > 0 and text[from - 1] != ' '
     can_grow_on = to < text.size and text[to] != ' '
     if can_grow_back and (position - from < to - position or not can_grow_on) {

@@ -28,3 +28,13 @@ test "a caption is the current word, or as much of it as fits" {
   expect rest_of_word(text, 22) == ("…RACTE", "ISTIC…")
   expect rest_of_word(text, 31) == ("…ERISTICALL", "")
 }
+
+test "a wide word is cut no shorter than it has to be" {
+  text = "wwwwwwwwwwwwww".char_list()
+  expect rest_of_word(text, 0) == ("", "WWWWWWWWW…")
+  expect rest_of_word(text, 7) == ("…WWWW", "WWWW…")
+  expect rest_of_word(text, 13) == ("…WWWWWWWWW", "")
+
+  // This fits whole, though it wouldn't with dots for its last letter.
+  expect rest_of_word("wwwwwwwwwwi".char_list(), 0) == ("", "WWWWWWWWWI")
+}
