@@ -1,16 +1,7 @@
 # Notes
 
 ## Open questions about the spec
-- **Does every letter sound different from each side?** D, N, R and U are their own mirror images,
-  so they touch the same two spots from either side. The notes belong to the glass, so those four
-  keep their chord, and only the cleaner's tone and place in the stereo picture differ.
-- **Who takes the point when both arrive at once?** Nobody. The chime still rings.
-- **Do blades meet in passing, or at rest?** No. Both blades lift off the glass after each letter
-  and land afresh for the next, even one that keeps its direction. At rest they stay off the glass.
-- **Should a mirror reply meet hurried letters?** It doesn't. A reply lands half a beat behind its
-  cue, when a hurried letter has already lifted, so `/(mud)` and `(suds)` have no chime.
-- **Should the poses show a double letter?** They don't. UU has the same poses as a U that's held
-  for two panels, and only the caption, the chart and the sound tell them apart.
+None.
 
 ## Rules that must always hold
 1. Anyone who knows semaphore can read each figure, seen from its front, and gets the letters that
@@ -29,6 +20,14 @@
 11. Every line that's written for a cleaner is signalled, or the script is refused with its place.
 
 ## Other rules
+- D, N, R and U keep their chord from both sides, since they're their own mirror images. Only the
+  cleaner's tone and place in the stereo picture differ.
+- A dead heat chimes and scores nothing.
+- Blades don't meet in passing or at rest. Both lift off the glass after each letter and land afresh
+  for the next, even one that keeps its direction.
+- A double letter has the same poses as a held one. Only the caption, the chart and the sound tell
+  them apart.
+- A hurried letter has lifted before a reply that it cues can land, unless a `~` holds it.
 - A cleaner always rests at least a beat between their own lines, even if that makes them late for
   a cue.
 - A line has at most one `/`, and the partner's line has to come next. Brackets don't nest, and
@@ -52,5 +51,5 @@
   score.svg lead to one file, even a missing one, the run is refused with exit code 3.
 - Runs that save in the same folder take turns, and the last one leaves both files. A run waits for
   as long as it takes, and says so after 10 seconds.
-- A pipe doesn't say where its script came from, so `cat take/score.svg | glass play - -o take` does
-  replace it.
+- A script that comes through a pipe isn't protected, since a pipe doesn't say where it came from.
+  So `cat take/score.svg | glass play - -o take` does replace it.

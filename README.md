@@ -56,7 +56,21 @@ The eight spots on the glass have these notes, seen from outside:
 One cleaner's right is the other's left, so repeating your partner mostly misses. To meet both
 blades, answer with the mirror image: **A G, B F, C E, H Z, I X, J P, K V, M S, O W** or **Q Y**.
 **D, N, R** and **U** mirror themselves, and nothing mirrors L or T. Many other pairs meet with one
-blade. In the chart, `i` and `o` say who scored, and `=` is a dead heat.
+blade. In the chart, `i` and `o` say who scored, and `=` is a dead heat, which chimes and scores
+nothing.
+
+Hurrying is a way to dodge. A hurried letter has lifted before a reply that it cues can land, so
+`suds` meets `/mud` for six chimes, but `(suds)` misses `/(mud)` altogether. Holding a letter leaves
+you open, and a `/` in the hold says when your partner may strike:
+
+    $ printf 'in: you~~/~~\nout: (cute)\n' | tmp/main play -
+    beat     1       5
+    inside   Y-O-U---------
+    outside             CUTE
+    chimes              121
+    point               ooo
+
+    4 chimes. Inside 0, outside 4. Outside wins.
 
 Three exchanges are included:
 - [Mud and Suds](exchanges/mud-and-suds.glass) is a rally of mirror words, which ends in a draw.
