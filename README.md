@@ -86,9 +86,8 @@ Proved, for every input:
 - **Scripts.** A script is accepted just when it keeps the notation's rules. Its lines then have
   their written speakers and letters, with the lengths, pauses and cues that the marks give.
   src/meaning.stet states those rules. A `/` changes no letter, length or pause of its own line.
-  No comment or title runs on past a CR or an LF. The rest of splitting the file into lines is only
-  tested. So are the title, which punctuation is allowed and shown, and the message and place for a
-  mistake.
+  No line has a CR or an LF inside it. The rest of splitting the file into lines is only tested. So
+  are the title, which punctuation is allowed and shown, and the message and place for a mistake.
 - **Timing.** Each cleaner signals just their own letters, in order and one at a time, for their
   marked lengths. A line begins on its cue, or a beat after that cleaner's last one if that's later.
 - **Poses.** No two letters have the same pose, and every letter touches two different spots. A
