@@ -18,6 +18,10 @@ None.
 9. However a run ends, it never leaves one script's duet beside another's score.
 10. If a run that saves exits with 0, duet.wav holds the sound and score.svg the picture.
 11. Every line that's written for a cleaner is signalled, or the script is refused with its place.
+12. `play` accepts every suggestion, and scores it exactly as `reply` said.
+13. No chiming try that's left out ranks above one that's shown, unless a better one with its letters
+    is shown.
+14. `reply` changes no file.
 
 ## Other rules
 - D, N, R and U keep their chord from both sides, since they're their own mirror images. Only the
@@ -30,8 +34,9 @@ None.
 - A hurried letter has lifted before a reply that it cues can land, unless a `~` holds it.
 - A cleaner always rests at least a beat between their own lines, even if that makes them late for
   a cue.
-- A line has at most one `/`, and the partner's line has to come next. Brackets don't nest, and
-  close on their own line. A held pause needs a letter after it.
+- A line has at most one `/`, and the partner's line has to come next, unless it's the last spoken
+  line of a script that's given to `reply`. Brackets don't nest, and close on their own line. A held
+  pause needs a letter after it.
 - A `/` cues the next letter, unless a `~` that holds a letter comes first, and then it cues that
   `~`. Punctuation and brackets in between make no difference. A `~` in a pause is never a cue.
 - Letters are A to Z in either case. Digits, accents and symbols are refused, since skipping them
@@ -53,3 +58,11 @@ None.
   as long as it takes, and says so after 10 seconds.
 - A script that comes through a pipe isn't protected, since a pipe doesn't say where it came from.
   So `cat take/score.svg | glass play - -o take` does replace it.
+- A word list's entry that isn't UTF-8 is skipped like any other that a script would refuse. A `#`
+  only begins a comment at the start of a line, so `suds # nice` is skipped too.
+- A dead heat counts toward a suggestion's chimes and mirrors, though nobody wins it.
+- `reply - --words -` is a wrong option, and exits with 2.
+- `--take` keeps blank lines, and the spaces around a line. It drops a byte order mark, which belongs
+  to no line.
+- If the reader of the output goes away, as `head` does, `reply` ends quietly with 141, like the other
+  commands. Any other output that can't be written exits with 3.
