@@ -167,6 +167,8 @@ spec fn begins_well(rows: [Str]) -> Bool {
     }
 }
 
+spec fn is_a_draft(rows: [Str]) -> Bool { begins_well(rows) and spoken_in(rows).size > 0 }
+
 spec fn is_a_script(rows: [Str]) -> Bool {
   begins_well(rows) and spoken_in(rows).last() is some(last) and not has_cut(last)
 }

@@ -1,5 +1,5 @@
 // Reads a script. README.md describes the notation.
-part meaning
+part draft, meaning
 
 import ./glass { Side }
 import ./semaphore { Letter }
@@ -71,9 +71,22 @@ pub fn parse(source: Str) -> Script {
   claim succeeds == is_a_script(rows_of(source))
   claim if succeeds { are_lines_for(result.lines, spoken_in(rows_of(source))) }
 
+  (script, open_cut) = read_rows(rows_of(source))
+  if open_cut is some(cut) { fail cut.mistake(:nobody_cuts_in) }
+
+  script
+}
+
+// Also returns where the last line's / is, since nobody has cut in there yet.
+fn read_rows(rows: [Str]) -> (Script, Place?) {
+  claim succeeds == is_a_draft(rows)
+  claim if succeeds { are_lines_for(result.0.lines, spoken_in(rows)) }
+  claim if succeeds {
+    (result.1 is not none) == (spoken_in(rows).last() is some(last) and has_cut(last))
+  }
+
   var script = Script { title: none, lines: [] }
   var open_cut: Place? = none
-  rows = rows_of(source)
   for index, row in rows {
     invariant are_lines_for(script.lines, spoken_in(rows[..index]))
     invariant begins_well(rows[..index])
@@ -84,7 +97,7 @@ pub fn parse(source: Str) -> Script {
 
     proof no_later_row_mends_a_mistake(rows, index + 1)
 
-    if row.is_blank() or row.trim().starts_with("#") { continue }
+    if is_ignored(row) { continue }
     start = Place { line: index + 1, column: 1 }
     (label, some(words)) = row.cut(':') else fail start.mistake(:no_speaker)
 
@@ -108,11 +121,12 @@ pub fn parse(source: Str) -> Script {
     script.lines.push(line)
   }
 
-  if open_cut is some(cut) { fail cut.mistake(:nobody_cuts_in) }
   if script.lines.is_empty() { fail Mistake { line: 1, column: 1, problem: :no_lines } }
 
-  script
+  (script, open_cut)
 }
+
+fn is_ignored(row: Str) -> Bool { row.is_blank() or row.trim().starts_with("#") }
 
 // A line ends in LF, CR LF or a lone CR.
 fn rows_of(source: Str) -> List<Str> {
@@ -123,6 +137,9 @@ fn rows_of(source: Str) -> List<Str> {
   for line in source.trim_prefix("\u{feff}").lines() {
     for row in line.split('\r') { rows.push(row) }
   }
+
+  // A CR at the very end closes the last line, and doesn't begin another.
+  if source.ends_with("\r") { _ = rows.pop() }
 
   rows
 }
@@ -182,9 +199,11 @@ spec fn LineReader.has_read(self, words: [Char]) -> Bool {
     and (if ends_in_word(words) { ends_in_cut(words) == (@cut?.cue.sign == @signs.size) })
 }
 
+fn LineReader.is_in_word(self) -> Bool { @pause == 0 and not @signs.is_empty() }
+
 fn LineReader.read(edit self, char: Char, place: Place) {
   step = if @hurry is none { ticks_per_beat } else { 1 }
-  is_in_word = @pause == 0 and not @signs.is_empty()
+  is_in_word = @is_in_word()
 
   match char {
     '~' if is_in_word => @hold(step)

@@ -136,3 +136,50 @@ test "the punctuation is what NOTES.md lists, and the letters are A to Z" {
   expect Text.from_chars(chars.filter(is_punctuation)) == "!\"',-.:;?–—‘’“”…"
   expect chars.filter_map(char => Letter.from_char(char)) == Letter.all[..] + Letter.all
 }
+
+fn cued_rows(source: Str) -> List<Text> {
+  draft = parse_draft(source)
+  draft.openings().map(opening => draft.cued_row(opening))
+}
+
+test "a reply can cut in before each letter, and each tilde that holds one" {
+  expect cued_rows("out: hi\n In : ~“O!~ ~(h~)” \n# in: no\ntitle: in") == [
+    " In : ~“/O!~ ~(h~)” ",
+    " In : ~“O!/~ ~(h~)” ",
+    " In : ~“O!~ ~(/h~)” ",
+    " In : ~“O!~ ~(h/~)” ",
+  ]
+}
+
+test "a slash that's written is the only opening" {
+  row = each("in: oh/ hi", "in: bye /", "out: u~/~")
+  expect cued_rows(row) == [row]
+}
+
+test "only the last line of a draft may be waiting for its partner" {
+  expect parse_draft("in: /um\nin: /mud") fails Mistake {
+    line: 1,
+    column: 5,
+    problem: :nobody_cuts_in,
+  }
+
+  expect parse_draft("in: /a/b") fails Mistake { line: 1, column: 7, problem: :second_cut }
+  expect parse_draft("title: a") fails Mistake { line: 1, column: 1, problem: :no_lines }
+}
+
+test "each opening has the cue that its slash gives" (turns: List<Turn>) {
+  draft = parse_draft(banter.script_of(turns))
+  for opening in draft.openings() {
+    lines = parse(draft.with_reply(opening, "us")).lines
+    expect lines[lines.size - 2].cue == opening.cue
+    expect lines[lines.size - 2].signs == draft.last_line().signs
+    expect lines[lines.size - 1].side == draft.last_line().side.other()
+  }
+}
+
+test "a reply leaves every line as written, and ends each in LF" (ending: Ending) {
+  rows = ["title:  T ", "", " OUT: um ", "  # in: no", ""]
+  draft = parse_draft(each("", "\u{feff}") + rows.map(row => row + ending.text).join(""))
+  expect draft.with_reply(draft.openings()[1], "us")
+    == "title:  T \n\n OUT: u/m \n  # in: no\n\nin: us\n"
+}
