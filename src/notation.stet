@@ -126,10 +126,10 @@ fn read_rows(rows: [Str]) -> (Script, Place?) {
   (script, open_cut)
 }
 
-fn is_ignored(row: Str) -> Bool { row.is_blank() or row.trim().starts_with("#") }
+pub fn is_ignored(row: Str) -> Bool { row.is_blank() or row.trim().starts_with("#") }
 
 // A line ends in LF, CR LF or a lone CR.
-fn rows_of(source: Str) -> List<Str> {
+pub fn rows_of(source: Str) -> List<Str> {
   // No line is hidden inside another, where a comment or a title would swallow it.
   claim every row in result { not row.has('\r') and not row.has('\n') }
 
@@ -142,6 +142,13 @@ fn rows_of(source: Str) -> List<Str> {
   if source.ends_with("\r") { _ = rows.pop() }
 
   rows
+}
+
+// The signs of a line that has these words, or none if a script would refuse them.
+pub fn signs_of(words: Str) -> List<Sign>? {
+  start = Place { line: 1, column: 1 }
+  (line, _) = read_line(:inside, words.char_list(), start, 1) catch _ { return none }
+  line.signs
 }
 
 // Also returns where the line's / is.
