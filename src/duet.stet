@@ -1,6 +1,6 @@
 // Cuts the two parts into panels, in which nobody moves. The picture, the sound and the points are
 // all made from these panels.
-part scoring
+part forecast, scoring
 
 import ./glass { Side, Spot }
 import ./semaphore { Direction, Letter }

@@ -63,3 +63,27 @@ test "each cleaner's panels spell out their lines" (turns: List<Turn>) {
     expect shown[opening..].map(stroke => stroke.letter) == written
   }
 }
+
+fn solo(words: Str) -> Part {
+  timing.solo(notation.signs_of(words) else panic("it's well written"))
+}
+
+fn gain(partner: Str, reply: Str, delay: Size) -> Gain {
+  forecast(solo(partner).strokes, solo(reply).strokes, delay)
+}
+
+test "a forecast counts wins, gifts, dead heats and mirrors" {
+  expect gain("um", "us", delay: 1) == Gain { wins: 4, chimes: 4, mirrors: 2 }
+  expect gain("um", "us", delay: 4) == Gain {}
+  expect gain("bc", "f", delay: 1) == Gain { wins: 2, gives: 1, chimes: 3, mirrors: 1 }
+  expect gain("hu", "(~)u", delay: 1) == Gain { chimes: 2, mirrors: 1 }
+  expect gain("u~~~", "uuu", delay: 1) == Gain { wins: 6, chimes: 6, mirrors: 3 }
+  expect gain("(uuu)", "u~", delay: 0) == Gain { gives: 4, chimes: 6, mirrors: 3 }
+}
+
+test "any two letters are forecast as they're played, from either side" {
+  (one, other) = (each(Letter.all).name, each(Letter.all).name)
+  wins = gain(one, other, delay: 1).wins
+  expect tally("in: {one}\nout: {other}") == (wins, 0, wins)
+  expect tally("out: {one}\nin: {other}") == (wins, wins, 0)
+}

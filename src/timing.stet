@@ -1,6 +1,6 @@
 // Decides when each letter lands on the glass, and when it lifts.
 import ./glass { Side }
-import ./notation { Line, Script, ticks_per_beat }
+import ./notation { Cue, Line, Script, Sign, ticks_per_beat }
 import ./semaphore { Letter }
 
 // A letter's time on the glass, from the tick `start` to just before `end`. `line` and `position`
@@ -17,6 +17,10 @@ pub type Part { pub readonly strokes: List<Stroke> = [] }
 
 pub data Parts { inside: Part, outside: Part }
 
+pub fn Parts.of(self, side: Side) -> read Part {
+  if side == :inside { @inside } else { @outside }
+}
+
 // A reply lands this far behind its cue, so that it arrives second.
 const reply_lag = 1
 
@@ -29,10 +33,10 @@ spec fn letter_count(lines: [Line], side: Side) -> Int {
   lines.sum(line => if line.side == side { line.signs.size } else { 0 })
 }
 
-// The strokes from `first` on are the line's letters, with their marked lengths and pauses, counted
+// The strokes from `first` on are a line's letters, with their marked lengths and pauses, counted
 // from the tick `from`.
-spec fn signals(strokes: [Stroke], first: Int, line: Line, number: Int, from: Int) -> Bool {
-  0 <= first and first + line.signs.size <= strokes.size and every at, sign in line.signs {
+spec fn signals(strokes: [Stroke], first: Int, signs: [Sign], number: Int, from: Int) -> Bool {
+  0 <= first and first + signs.size <= strokes.size and every at, sign in signs {
     stroke = strokes[first + at]
     stroke.letter == sign.letter
       and stroke.start == sign.pause + (if at == 0 { from } else { strokes[first + at - 1].end })
@@ -64,7 +68,7 @@ spec fn is_played(parts: Parts, lines: [Line], number: Int) -> Bool {
   line = lines.get(number) else return false
   strokes = strokes_of(parts, line.side)
   first = letter_count(lines[..number], line.side)
-  signals(strokes, first, line, number, entry(strokes, first, cue_for(parts, lines, number)))
+  signals(strokes, first, line.signs, number, entry(strokes, first, cue_for(parts, lines, number)))
 }
 
 spec fn written(lines: [Line], side: Side) -> [Letter] {
@@ -97,34 +101,43 @@ pub fn schedule(script: Script) -> Parts {
 
     edit part = if line.side == :inside { parts.inside } else { parts.outside }
     first = part.strokes.size
-    part.add(line, number, cue_tick)
-
-    strokes = part.strokes[first..]
-    cue_tick = if strokes.get(line.cue.sign) is some(cued) {
-      cued.start + line.cue.offset + reply_lag
-    } else {
-      strokes[strokes.size - 1].end
-    }
+    part.add(line.signs, number, cue_tick)
+    cue_tick = tick_for(line.cue, part.strokes[first..])
   }
 
   parts
 }
 
-// A cleaner who's still busy at `cue_tick` finishes, and rests for a beat, before the new line.
-fn Part.add(edit self, line: Line, number: Size, cue_tick: Size) {
-  spec first = (old @strokes).size
-  claim @strokes.size == first + line.signs.size and @strokes[..first] == old @strokes
-  claim signals(@strokes, first, line, number, entry(old @strokes, first, cue_tick))
-  claim @strokes.map(stroke => stroke.letter)
-    == (old @strokes).map(stroke => stroke.letter) + line.signs.map(sign => sign.letter)
-
-  var tick = if @strokes.last() is some(last) {
-    max(cue_tick, last.end + ticks_per_beat)
+// When the line that has these strokes calls for its reply.
+pub fn tick_for(cue: Cue, strokes: [Stroke]) -> Size {
+  if strokes.get(cue.sign) is some(cued) {
+    cued.start + cue.offset + reply_lag
   } else {
-    cue_tick
+    strokes[strokes.size - 1].end
   }
+}
 
-  for sign in line.signs {
+// A line by itself, from tick 0.
+pub fn solo(signs: [Sign]) -> Part {
+  var part = Part {}
+  part.add(signs, number: 0, cue_tick: 0)
+  part
+}
+
+// A cleaner who's still busy at `cue_tick` finishes, and rests for a beat, before the new line.
+pub fn Part.next_start(self, cue_tick: Size) -> Size {
+  if @strokes.last() is some(last) { max(cue_tick, last.end + ticks_per_beat) } else { cue_tick }
+}
+
+fn Part.add(edit self, signs: [Sign], number: Size, cue_tick: Size) {
+  spec first = (old @strokes).size
+  claim @strokes.size == first + signs.size and @strokes[..first] == old @strokes
+  claim signals(@strokes, first, signs, number, entry(old @strokes, first, cue_tick))
+  claim @strokes.map(stroke => stroke.letter)
+    == (old @strokes).map(stroke => stroke.letter) + signs.map(sign => sign.letter)
+
+  var tick = @next_start(cue_tick)
+  for sign in signs {
     start = tick + sign.pause
     tick = start + sign.length
     @strokes.push(Stroke {
