@@ -1,0 +1,81 @@
+// Tries each entry of a word list at each opening in a draft, and ranks the tries that chime.
+import ./duet { Gain }
+import ./notation { Draft, Opening }
+import ./semaphore { Letter }
+import ./timing { Stroke }
+
+// What counts for most in the ranking.
+pub type Aim = points | mirrors
+
+pub data Suggestion {
+  words: Text,
+  letters: List<Letter>,
+  number: Size,  // Where its words come among those that are tried.
+  opening: Opening,
+  gain: Gain,
+}
+
+// The tick at which a reply would begin, if it cut in at this opening.
+data Landing { opening: Opening, start: Size }
+
+// All that a reply can meet is the last line, since the partner's earlier ones are over by then.
+data Target { strokes: List<Stroke>, landings: List<Landing> }
+
+// The best try for each spelling, with the best of all first.
+pub fn suggest(draft: Draft, entries: [Text], aim: Aim) -> List<Suggestion> {
+  target = target_in(draft)
+  var best = Map<List<Letter>, Suggestion>()
+  for number, words in entries.flat_map(wordings) {
+    found = best_try(target, words, number, aim) else continue
+    if best.get(found.letters) is some(rival) and rival.rank(aim) <= found.rank(aim) { continue }
+    best[found.letters] = found
+  }
+
+  best.values().sorted_by(suggestion => suggestion.rank(aim))
+}
+
+// An entry is tried as written, and then hurried.
+fn wordings(entry: Text) -> List<Text> {
+  if entry.has('(') { [entry] } else { [entry, "({entry})"] }
+}
+
+// The lower of two ranks is the better.
+fn Suggestion.rank(self, aim: Aim) -> ((Int, Int, Int), Int, Int) {
+  (rank_of(@gain, aim), @letters.size, @number)
+}
+
+fn rank_of(gain: Gain, aim: Aim) -> (Int, Int, Int) {
+  lead = gain.wins - gain.gives
+  match aim {
+    :points => (-lead, -gain.mirrors, -gain.chimes)
+    :mirrors => (-gain.mirrors, -lead, -gain.chimes)
+  }
+}
+
+fn target_in(draft: Draft) -> Target {
+  line = draft.last_line()
+  parts = timing.schedule(draft.script)
+  strokes = parts.of(line.side).strokes.last_items(line.signs.size)
+  landings = draft.openings().map(opening => Landing {
+    opening,
+    start: parts.of(line.side.other()).next_start(timing.tick_for(opening.cue, strokes)),
+  })
+
+  Target { strokes, landings }
+}
+
+// Of the openings that do equally well for these words, it takes the earliest.
+fn best_try(target: Target, words: Str, number: Size, aim: Aim) -> Suggestion? {
+  signs = notation.signs_of(words) else panic("a word list has only usable entries")
+  reply = timing.solo(signs)
+  var best: (Opening, Gain)? = none
+  for landing in target.landings {
+    gain = duet.forecast(target.strokes[landing.opening.cue.sign..], reply.strokes, landing.start)
+    if gain.chimes == 0 { continue }
+    if best is some((_, rival)) and rank_of(rival, aim) <= rank_of(gain, aim) { continue }
+    best = (landing.opening, gain)
+  }
+
+  (opening, gain) = try best
+  Suggestion { words, letters: signs.map(sign => sign.letter), number, opening, gain }
+}
