@@ -9,21 +9,34 @@ import ./chart
 import ./crib
 import ./duet
 import ./notation
+import ./reply
 import ./semaphore { Letter }
 import ./sound
 import ./timing
+import ./word_list
 
 // Turns two window cleaners' semaphore banter into a duet.
 type Command =
   | play(script: cli.FileOrDash, Play)  // print a script's chart and points
   | mirror(words: List<Text>)  // list the letters that meet these words, or the whole alphabet
+  | reply(script: cli.FileOrDash, Reply)  // suggest replies to a script's last line
 
 data Play {
   out: cli.File?,  // also save duet.wav and score.svg in this folder
 }
 
+data Reply {
+  // try these words and phrases, one on each line, and not the built-in ones
+  words: cli.FileOrDash?,
+  top: Count = 10,  // how many suggestions to print
+  mirrors: Bool,    // rank by mirrors first, and then by points
+}
+
+type Count = Int where it >= 1
+
 Command is cli.Cli
 Play is cli.Cli { out as "-o --out FOLDER" }
+Reply is cli.Cli { words as "--words FILE", top as "--top N" }
 
 // Each case holds the message for the user.
 type Failure = mistake(Text) | cannot_read(Text) | cannot_write(Text)
@@ -43,11 +56,17 @@ fn print(text: Str) {
   }
 }
 
+fn read_file(file: cli.FileOrDash) -> List<u8> {
+  io.reader_or_stdin(file.path()).read_all() catch e { fail Failure.cannot_read("{e}") }
+}
+
+fn refusal(file: cli.FileOrDash, mistake: notation.Mistake) -> Failure {
+  :mistake("{file.text()}:{mistake.line}:{mistake.column}: {mistake.problem.message}")
+}
+
 fn read_script(file: cli.FileOrDash) -> notation.Script {
-  bytes = io.reader_or_stdin(file.path()).read_all() catch e { fail Failure.cannot_read("{e}") }
-  notation.parse(notation.decode(bytes)) catch e {
-    fail Failure.mistake("{file.text()}:{e.line}:{e.column}: {e.problem.message}")
-  }
+  bytes = read_file(file)
+  notation.parse(notation.decode(bytes)) catch e { fail refusal(file, e) }
 }
 
 fn play(file: cli.FileOrDash, out: Path?) {
@@ -146,10 +165,41 @@ fn mirror(words: [Text]) {
   print(crib.sheet(if words.is_empty() { Letter.all } else { letters }))
 }
 
+fn suggest(file: cli.FileOrDash, options: Reply) {
+  claim never uses files except [files.read]
+
+  if file.path() is none and options.words is some(words) and words.path() is none {
+    fail Failure.cannot_read("the script and --words can't both be standard input")
+  }
+
+  bytes = read_file(file)
+  draft = notation.parse_draft(notation.decode(bytes)) catch e { fail refusal(file, e) }
+  entries = read_entries(options.words)
+  suggestions = reply.suggest(draft, entries, if options.mirrors { :mirrors } else { :points })
+  print(reply.listing(draft, suggestions.first_items(options.top)))
+}
+
+fn read_entries(words: cli.FileOrDash?) -> List<Text> {
+  file = words else return word_list.read(word_list.built_in).entries
+  list = word_list.read(read_file(file))
+  if list.skipped.first() is some(first) {
+    count = list.skipped.size.with_noun("entry", "entries")
+    message = "skipped {count} with a / or a mistake, the first at {file.text()}:{first}"
+    Log.line("glass: {system.unquoted_line(message)}")
+  }
+
+  if list.entries.is_empty() {
+    fail Failure.mistake("{file.text()}: there's no usable entry")
+  }
+
+  list.entries
+}
+
 fn run(command: Command) {
   match command {
     :play(script, options) => play(script, options.out?.path())
     :mirror(words) => mirror(words)
+    :reply(script, options) => suggest(script, options)
   }
 }
 

@@ -79,3 +79,19 @@ fn best_try(target: Target, words: Str, number: Size, aim: Aim) -> Suggestion? {
   (opening, gain) = try best
   Suggestion { words, letters: signs.map(sign => sign.letter), number, opening, gain }
 }
+
+// Each suggestion is written as a comment and two lines of a script.
+pub fn listing(draft: Draft, suggestions: [Suggestion]) -> Text {
+  if suggestions.is_empty() { return "No reply chimes.\n" }
+
+  var text = ""
+  for index, suggestion in suggestions {
+    Gain { wins, gives, chimes, mirrors } = suggestion.gain
+    if index > 0 { text.add("\n") }
+    text.add("# {index + 1}. Wins {wins}, gives {gives}, chimes {chimes}, mirrors {mirrors}.\n")
+    text.add("{draft.cued_row(suggestion.opening).trim()}\n")
+    text.add("{draft.reply_row(suggestion.words)}\n")
+  }
+
+  text
+}
