@@ -29,6 +29,7 @@ data Reply {
   // try these words and phrases, one on each line, and not the built-in ones
   words: cli.FileOrDash?,
   top: Count = 10,  // how many suggestions to print
+  chosen: Count?,   // print the whole script with this suggestion in it instead
   mirrors: Bool,    // rank by mirrors first, and then by points
 }
 
@@ -36,7 +37,10 @@ type Count = Int where it >= 1
 
 Command is cli.Cli
 Play is cli.Cli { out as "-o --out FOLDER" }
-Reply is cli.Cli { words as "--words FILE", top as "--top N" }
+
+Reply is cli.Cli {
+  words as "--words FILE", top as "--top N", chosen as "--take N"
+}
 
 // Each case holds the message for the user.
 type Failure = mistake(Text) | cannot_read(Text) | cannot_write(Text)
@@ -176,7 +180,14 @@ fn suggest(file: cli.FileOrDash, options: Reply) {
   draft = notation.parse_draft(notation.decode(bytes)) catch e { fail refusal(file, e) }
   entries = read_entries(options.words)
   suggestions = reply.suggest(draft, entries, if options.mirrors { :mirrors } else { :points })
-  print(reply.listing(draft, suggestions.first_items(options.top)))
+  if options.chosen is some(number) {
+    taken = suggestions.get(number - 1) else fail Failure.mistake(
+      "there's no suggestion {number}, since reply found {suggestions.size}"
+    )
+    print(draft.with_reply(taken.opening, taken.words))
+  } else {
+    print(reply.listing(draft, suggestions.first_items(options.top)))
+  }
 }
 
 fn read_entries(words: cli.FileOrDash?) -> List<Text> {

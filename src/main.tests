@@ -552,6 +552,68 @@ test "reply exits with 2 for a wrong option or a file that can't be read" with s
   count = each("0", "-1", "1.5", "two")
   with_tool(() => {
     expect run_command("reply {arguments}") is CommandResult { exit_code: 2, stdout: "", .. }
-    expect run_command("reply good --top {count}") is CommandResult { exit_code: 2, stdout: "", .. }
+    expect run_command("reply good {each("--top", "--take")} {count}")
+      is CommandResult { exit_code: 2, stdout: "", .. }
+  })
+}
+
+test "--take prints the whole script with one suggestion in it" with scenarios {
+  outcome = run_reply(
+    "title: Suds\rin: /um\r\nout: us\n  IN:  (Missed a) bit~. Mud~.\n# your turn",
+    "us\nsuds\n",
+    "--take 2 --top 1",
+  )
+  expect outcome == CommandResult {
+    stdout: """
+      title: Suds
+      in: /um
+      out: us
+        IN:  (Missed a) bit~. M/ud~.
+      # your turn
+      out: us
+
+      """,
+  }
+}
+
+test "--take refuses a suggestion that isn't there" with scenarios {
+  outcome = run_reply("in: /mud\n", "suds\n(Suds!)\n", "--take 2")
+  expect outcome == CommandResult {
+    exit_code: 1,
+    stderr: "glass: there's no suggestion 2, since reply found 1\n",
+  }
+}
+
+test "--take refuses when nothing chimes" with scenarios {
+  expect run_reply("in: Bye. /", "suds", "--take 1") == CommandResult {
+    exit_code: 1,
+    stderr: "glass: there's no suggestion 1, since reply found 0\n",
+  }
+}
+
+// The four numbers in a suggestion's heading, after its own.
+fn figures(heading: Str) -> List<Int> {
+  heading.words().filter_map(word => word.trim_chars(ascii_set(",.")).to_int())[1..]
+}
+
+test "play scores a rally as reply said it would" with scenarios {
+  options = each("", "--mirrors")
+  with_tool(() => {
+    var script = "in: Hello.\n", inside = 0, outside = 0, chimes = 0, mirrors = 0
+    for round in 1..=3 {
+      listing = run_command("reply - {options}", input: script).stdout.lines()
+      [wins, gives, new_chimes, new_mirrors] =
+        figures(listing[0]) else panic("there's a suggestion")
+      inside += if round % 2 == 0 { wins } else { gives }
+      outside += if round % 2 == 0 { gives } else { wins }
+      chimes += new_chimes
+      mirrors += new_mirrors
+
+      script = run_command("reply - {options} --take 1", input: script).stdout
+      chart = run_command("play -", input: script).stdout
+      expect chart.contains("\n{chimes} chimes. Inside {inside}, outside {outside}. ")
+      expect chart.lines().filter(row => row.starts_with("chimes")).sum(row => row.count("2"))
+        == mirrors
+    }
   })
 }
