@@ -16,7 +16,7 @@ pub fn forecast(partner: [Stroke], reply: [Stroke], delay: Size) -> Gain {
     if theirs.start < end and start < theirs.end {
       meetings = meeting_counts[Int(theirs.letter)][Int(own.letter)]
       gain.chimes += meetings
-      if meetings == 2 { gain.mirrors += 1 }
+      gain.mirrors += meetings / 2
       if start > theirs.start { gain.wins += meetings }
       if theirs.start > start { gain.gives += meetings }
     }

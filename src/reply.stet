@@ -1,4 +1,5 @@
 // Tries each entry of a word list at each opening in a draft, and ranks the tries that chime.
+import parallel
 import ./duet { Gain }
 import ./notation { Draft, Opening }
 import ./semaphore { Letter }
@@ -24,9 +25,15 @@ data Target { strokes: List<Stroke>, landings: List<Landing> }
 // The best try for each spelling, with the best of all first.
 pub fn suggest(draft: Draft, entries: [Text], aim: Aim) -> List<Suggestion> {
   target = target_in(draft)
+  tried = entries.flat_map(wordings)
+  found = parallel.filled_by(tried.size, number => best_try(target, tried[number], number, aim))
+  rank_by_spelling(found, aim)
+}
+
+fn rank_by_spelling(tries: [Suggestion?], aim: Aim) -> List<Suggestion> {
   var best = Map<List<Letter>, Suggestion>()
-  for number, words in entries.flat_map(wordings) {
-    found = best_try(target, words, number, aim) else continue
+  for each in tries {
+    found = each else continue
     if best.get(found.letters) is some(rival) and rival.rank(aim) <= found.rank(aim) { continue }
     best[found.letters] = found
   }
@@ -68,9 +75,18 @@ fn target_in(draft: Draft) -> Target {
 fn best_try(target: Target, words: Str, number: Size, aim: Aim) -> Suggestion? {
   signs = notation.signs_of(words) else panic("a word list has only usable entries")
   reply = timing.solo(signs)
+  length = reply.strokes[reply.strokes.size - 1].end
   var best: (Opening, Gain)? = none
-  for landing in target.landings {
-    gain = duet.forecast(target.strokes[landing.opening.cue.sign..], reply.strokes, landing.start)
+  for at, landing in target.landings {
+    cued = landing.opening.cue.sign
+
+    // A reply that fits inside a held letter gains just what it did at the opening before.
+    if target.landings.get(at - 1)?.opening.cue.sign == cued
+        and landing.start + length <= target.strokes[cued].end {
+      continue
+    }
+
+    gain = duet.forecast(target.strokes[cued..], reply.strokes, landing.start)
     if gain.chimes == 0 { continue }
     if best is some((_, rival)) and rank_of(rival, aim) <= rank_of(gain, aim) { continue }
     best = (landing.opening, gain)

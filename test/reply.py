@@ -1,0 +1,57 @@
+#!/usr/bin/env python3
+"""Runs `reply` in the built program, $PROGRAM, on a large dictionary, in an empty folder."""
+import os
+import random
+import re
+import string
+import subprocess
+import time
+
+rng = random.Random(1)
+
+
+def word(length):
+    return "".join(rng.choices(string.ascii_lowercase, k=length))
+
+
+def run(*args, script):
+    command = [os.environ["PROGRAM"], *args]
+    return subprocess.run(command, input=script, stdout=subprocess.PIPE, text=True, check=True).stdout
+
+
+def totals(script):
+    """The inside cleaner's points, the outside one's, the chimes and the mirrors."""
+    rows = run("play", "-", script=script).replace(",", "").splitlines()
+    chimes, inside, outside = map(int, re.findall(r"\d+", rows[-1]))
+    return inside, outside, chimes, sum(row.count("2") for row in rows if row.startswith("chimes"))
+
+
+with open("words.txt", "w") as words:
+    words.writelines(word(rng.randint(4, 14)) + "\n" for _ in range(100_000))
+
+earlier = "".join(f"out: {word(20)} {word(20)}\nin: {word(20)}\n" for _ in range(500))
+for hold in ["", "~~"]:
+    script = earlier + "out: " + "".join(letter + hold for letter in word(40)) + "\n"
+    began = time.monotonic()
+    listing = run("reply", "-", "--words", "words.txt", script=script)
+    seconds = time.monotonic() - began
+    assert seconds < 5, seconds
+
+    # `play` scores each suggestion as `reply` said.
+    suggestions = listing.split("\n\n")
+    assert len(suggestions) == 10, listing
+    before = totals(script)
+    for suggestion in suggestions:
+        said = [int(figure) for figure in re.findall(r"\d+", suggestion)[1:]]
+        added = [new - old for new, old in zip(totals(earlier + suggestion), before)]
+        assert added == said, (suggestion, added)
+
+assert os.listdir() == ["words.txt"]
+
+# Output that can't be written exits with 3.
+if os.path.exists("/dev/full"):
+    with open("/dev/full", "w") as full:
+        for options in [[], ["--take", "1"]]:
+            command = [os.environ["PROGRAM"], "reply", "-", *options]
+            lost = subprocess.run(command, input=b"in: mud", stdout=full, stderr=subprocess.PIPE)
+            assert lost.returncode == 3, lost
