@@ -102,9 +102,13 @@ pub fn cut_into_panels(parts: Parts) -> List<Panel> {
   claim every panel in result { is_whole_overlap(panel) }
 
   // The totals count each meeting between two strokes once.
-  claim total_chimes(result) == earned(parts.inside.strokes, parts.outside.strokes, :chimes)
+  claim total_chimes(result)
+    == earned(parts.inside.strokes, parts.outside.strokes, :chimes, delay: 0)
+  claim result.count(panel => panel.meetings().size == 2)
+    == earned(parts.inside.strokes, parts.outside.strokes, :mirrors, delay: 0)
   claim every side: Side {
-    total_points(result, side) == earned(parts.inside.strokes, parts.outside.strokes, :points(side))
+    total_points(result, side)
+      == earned(parts.inside.strokes, parts.outside.strokes, :points(side), delay: 0)
   }
 
   var panels = List<Panel>(), start: Size = 0
@@ -115,12 +119,14 @@ pub fn cut_into_panels(parts: Parts) -> List<Panel> {
         parts.inside.strokes[inside_done..],
         parts.outside.strokes[outside_done..],
         total,
-      ) == earned(parts.inside.strokes, parts.outside.strokes, total)
+        delay: 0,
+      ) == earned(parts.inside.strokes, parts.outside.strokes, total, delay: 0)
     }
 
     proof set_aside_first_to_end(
       parts.inside.strokes[inside_done..],
       parts.outside.strokes[outside_done..],
+      delay: 0,
     )
 
     inside = parts.inside.strokes.get(inside_done)

@@ -20,7 +20,8 @@ pub data Suggestion {
 data Landing { opening: Opening, start: Size }
 
 // All that a reply can meet is the last line, since the partner's earlier ones are over by then.
-data Target { strokes: List<Stroke>, landings: List<Landing> }
+type Target { strokes: List<Stroke>, landings: List<Landing> }
+  claim duet.in_order(@strokes)
 
 // The best try for each spelling, with the best of all first.
 pub fn suggest(draft: Draft, entries: [Text], aim: Aim) -> List<Suggestion> {
@@ -31,8 +32,33 @@ pub fn suggest(draft: Draft, entries: [Text], aim: Aim) -> List<Suggestion> {
 }
 
 fn rank_by_spelling(tries: [Suggestion?], aim: Aim) -> List<Suggestion> {
+  // They're tries, in order of rank, and no two have the same letters.
+  claim every kept in result { tries.has(kept) }
+  claim every later in 0..result.size {
+    every earlier in 0..later {
+      result[earlier].rank(aim) <= result[later].rank(aim)
+        and result[earlier].letters != result[later].letters
+    }
+  }
+
+  // A try is only left out for one that has its letters, and ranks at least as high.
+  claim every each in tries {
+    if each is some(found) {
+      any kept in result {
+        kept.letters == found.letters and kept.rank(aim) <= found.rank(aim)
+      }
+    }
+  }
+
   var best = Map<List<Letter>, Suggestion>()
-  for each in tries {
+  for at, each in tries {
+    invariant every letters, kept in best { kept.letters == letters and tries.has(kept) }
+    invariant every done in tries[..at] {
+      if done is some(found) {
+        best.get(found.letters) is some(kept) and kept.rank(aim) <= found.rank(aim)
+      }
+    }
+
     found = each else continue
     if best.get(found.letters) is some(rival) and rival.rank(aim) <= found.rank(aim) { continue }
     best[found.letters] = found

@@ -2,32 +2,34 @@
 // nothing of panels or spots, and the totals are proved against it.
 part of duet
 
-spec type Total = chimes | points(Side)
+spec type Total = chimes | mirrors | points(Side)
 
-spec fn earned(inside: [Stroke], outside: [Stroke], total: Total) -> Int {
+// The outside strokes all come `delay` ticks later than they say.
+spec fn earned(inside: [Stroke], outside: [Stroke], total: Total, delay: Int) -> Int {
   opaque
-  inside.sum(one => outside.sum(other => earned_by(one, other, total)))
+  inside.sum(one => outside.sum(other => earned_by(one, other, total, delay)))
 }
 
-spec fn overlap(one: Stroke, other: Stroke) -> Bool {
-  one.start < other.end and other.start < one.end
+spec fn overlap(one: Stroke, other: Stroke, delay: Int) -> Bool {
+  one.start < other.end + delay and other.start + delay < one.end
 }
 
-spec fn earned_by(inside: Stroke, outside: Stroke, total: Total) -> Int {
+spec fn earned_by(inside: Stroke, outside: Stroke, total: Total, delay: Int) -> Int {
   opaque
 
-  claim overlap(inside, outside) or result == 0
+  claim overlap(inside, outside, delay) or result == 0
 
-  counts = match total {
-    :chimes => true
-    :points(:inside) => inside.start > outside.start
-    :points(:outside) => outside.start > inside.start
-  }
-
-  if overlap(inside, outside) and counts {
+  blades = if overlap(inside, outside, delay) {
     blades_meeting(inside.letter, outside.letter)
   } else {
     0
+  }
+
+  match total {
+    :chimes => blades
+    :mirrors => if blades == 2 { 1 } else { 0 }
+    :points(:inside) => if inside.start > outside.start + delay { blades } else { 0 }
+    :points(:outside) => if outside.start + delay > inside.start { blades } else { 0 }
   }
 }
 
@@ -48,31 +50,35 @@ spec fn shown_in(panel: Panel, total: Total) -> Int {
   opaque
 
   claim if panel.inside is none or panel.outside is none { result == 0 }
-  claim if panel.inside is some(one) and panel.outside is some(other) and overlap(one, other) {
-    result == earned_by(one, other, total)
+  claim if panel.inside is some(one)
+      and panel.outside is some(other)
+      and overlap(one, other, delay: 0) {
+    result == earned_by(one, other, total, delay: 0)
   }
 
   match total {
     :chimes => panel.meetings().size
+    :mirrors => if panel.meetings().size == 2 { 1 } else { 0 }
     :points(side) => panel.points(side)
   }
 }
 
-spec fn in_order(strokes: [Stroke]) -> Bool {
+pub spec fn in_order(strokes: [Stroke]) -> Bool {
   every later in 0..strokes.size {
     every earlier in 0..later { strokes[earlier].end <= strokes[later].start }
   }
 }
 
 // Of the two strokes that come next, one that ends first can meet nothing after the other.
-proof fn set_aside_first_to_end(inside: [Stroke], outside: [Stroke]) {
+proof fn set_aside_first_to_end(inside: [Stroke], outside: [Stroke], delay: Int) {
   require in_order(inside), in_order(outside)
   claim every total: Total {
-    earned(inside, outside, total) == match (inside.first(), outside.first()) {
-      (some(one), some(other)) => earned_by(one, other, total) + earned(
-        if one.end <= other.end { inside[1..] } else { inside },
-        if other.end <= one.end { outside[1..] } else { outside },
+    earned(inside, outside, total, delay) == match (inside.first(), outside.first()) {
+      (some(one), some(other)) => earned_by(one, other, total, delay) + earned(
+        if one.end <= other.end + delay { inside[1..] } else { inside },
+        if other.end + delay <= one.end { outside[1..] } else { outside },
         total,
+        delay,
       )
       else => 0
     }
