@@ -7,6 +7,23 @@ pub data Gain { wins: Int = 0, gives: Int = 0, chimes: Int = 0, mirrors: Int = 0
 const meeting_counts: List<List<Size>> =
   Letter.all.map(one => Letter.all.map(other => glass.shared_spots(one, other).size))
 
+// A gain in a claim, where numbers have no limit.
+pub spec data ExactGain { wins: Int, gives: Int, chimes: Int, mirrors: Int }
+
+pub spec fn Gain.exact(self) -> ExactGain {
+  ExactGain { wins: @wins, gives: @gives, chimes: @chimes, mirrors: @mirrors }
+}
+
+// This is the same count over every pair of letters that a duet's totals are proved to equal.
+pub spec fn due(partner: [Stroke], reply: [Stroke], delay: Int) -> ExactGain {
+  ExactGain {
+    wins: earned(partner, reply, :points(:outside), delay),
+    gives: earned(partner, reply, :points(:inside), delay),
+    chimes: earned(partner, reply, :chimes, delay),
+    mirrors: earned(partner, reply, :mirrors, delay),
+  }
+}
+
 spec fn Gain.count(self, total: Total) -> Int {
   match total {
     :chimes => @chimes
@@ -31,9 +48,7 @@ fn count_meetings(one: Letter, other: Letter) -> Size {
 // The reply's strokes all come `delay` ticks later than they say.
 pub fn forecast(partner: [Stroke], reply: [Stroke], delay: Size) -> Gain {
   proved require in_order(partner) and in_order(reply)
-
-  // It's the same count over every pair of letters that a duet's totals are proved to equal.
-  claim every total: Total { result.count(total) == earned(partner, reply, total, delay) }
+  claim result.exact() == due(partner, reply, delay)
 
   var gain = Gain {}, partner_done = 0, reply_done = 0
   while partner.get(partner_done) is some(theirs) and reply.get(reply_done) is some(own) {
@@ -57,5 +72,54 @@ pub fn forecast(partner: [Stroke], reply: [Stroke], delay: Size) -> Gain {
     if end <= theirs.end { reply_done += 1 }
   }
 
+  proof set_aside_first_to_end(partner[partner_done..], reply[reply_done..], delay)
+  prove every total: Total { gain.count(total) == earned(partner, reply, total, delay) }
+  prove gain.count(:chimes) == earned(partner, reply, :chimes, delay)
+  prove gain.count(:mirrors) == earned(partner, reply, :mirrors, delay)
+  prove every side: Side {
+    gain.count(:points(side)) == earned(partner, reply, :points(side), delay)
+  }
+
   gain
+}
+
+// Whether the whole reply comes after this stroke has landed, and before it lifts.
+pub fn fits_inside(held: Stroke, reply: [Stroke], delay: Size) -> Bool {
+  held.start < delay and (reply.last()?.end else 0) + delay <= held.end
+}
+
+pub proof fn no_change_in_a_hold(partner: [Stroke], reply: [Stroke], one: Size, other: Size) {
+  require in_order(partner), in_order(reply)
+  require partner.first() is some(held)
+    and fits_inside(held, reply, one)
+    and fits_inside(held, reply, other)
+  claim due(partner, reply, one) == due(partner, reply, other)
+
+  earns_alike(partner, reply, :chimes, one, other)
+  earns_alike(partner, reply, :mirrors, one, other)
+  earns_alike(partner, reply, :points(:inside), one, other)
+  earns_alike(partner, reply, :points(:outside), one, other)
+}
+
+proof fn earns_alike(partner: [Stroke], reply: [Stroke], total: Total, one: Size, other: Size) {
+  require in_order(partner), in_order(reply)
+  require partner.first() is some(held)
+    and fits_inside(held, reply, one)
+    and fits_inside(held, reply, other)
+  claim earned(partner, reply, total, one) == earned(partner, reply, total, other)
+
+  set_aside_first_to_end(partner, reply, one)
+  set_aside_first_to_end(partner, reply, other)
+  if reply.size > 0 {
+    prove earned_by(partner[0], reply[0], total, one)
+      == earned_by(partner[0], reply[0], total, other)
+  }
+
+  if reply.size > 1 { earns_alike(partner, reply[1..], total, one, other) }
+  if reply.size == 1 {
+    set_aside_first_to_end(partner, reply[1..], one)
+    set_aside_first_to_end(partner, reply[1..], other)
+    set_aside_first_to_end(partner[1..], reply[1..], one)
+    set_aside_first_to_end(partner[1..], reply[1..], other)
+  }
 }

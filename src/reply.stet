@@ -1,9 +1,9 @@
 // Tries each entry of a word list at each opening in a draft, and ranks the tries that chime.
 import parallel
-import ./duet { Gain }
+import ./duet { ExactGain, Gain }
 import ./notation { Draft, Opening }
 import ./semaphore { Letter }
-import ./timing { Stroke }
+import ./timing { Part, Stroke }
 
 // What counts for most in the ranking.
 pub type Aim = points | mirrors
@@ -97,29 +97,74 @@ fn target_in(draft: Draft) -> Target {
   Target { strokes, landings }
 }
 
-// Of the openings that do equally well for these words, it takes the earliest.
 fn best_try(target: Target, words: Str, number: Size, aim: Aim) -> Suggestion? {
   signs = notation.signs_of(words) else panic("a word list has only usable entries")
-  reply = timing.solo(signs)
-  length = reply.strokes[reply.strokes.size - 1].end
-  var best: (Opening, Gain)? = none
-  for at, landing in target.landings {
-    cued = landing.opening.cue.sign
+  (at, gain) = try best_landing(target, timing.solo(signs), aim)
+  letters = signs.map(sign => sign.letter)
+  Suggestion { words, letters, number, opening: target.landings[at].opening, gain }
+}
 
-    // A reply that fits inside a held letter gains just what it did at the opening before.
-    if target.landings.get(at - 1)?.opening.cue.sign == cued
-        and landing.start + length <= target.strokes[cued].end {
-      continue
-    }
+spec fn Target.due(self, at: Int, reply: Part) -> ExactGain {
+  landing = @landings.get(at) else return duet.due([], [], 0)
+  duet.due(@strokes[min(landing.opening.cue.sign, @strokes.size)..], reply.strokes, landing.start)
+}
 
-    gain = duet.forecast(target.strokes[cued..], reply.strokes, landing.start)
-    if gain.chimes == 0 { continue }
-    if best is some((_, rival)) and rank_of(rival, aim) <= rank_of(gain, aim) { continue }
-    best = (landing.opening, gain)
+// Whether the reply fits inside one held letter, both here and at the landing before.
+fn Target.is_deep_in_hold(self, at: Size, reply: Part) -> Bool {
+  claim if result { at > 0 and @due(at, reply) == @due(at - 1, reply) }
+
+  before = @landings.get(at - 1) else return false
+  landing = @landings[at]
+  cued = landing.opening.cue.sign
+  is_deep = before.opening.cue.sign == cued
+    and duet.fits_inside(@strokes[cued], reply.strokes, landing.start)
+    and duet.fits_inside(@strokes[cued], reply.strokes, before.start)
+  if not is_deep { return false }
+
+  proof duet.no_change_in_a_hold(@strokes[cued..], reply.strokes, before.start, landing.start)
+  true
+}
+
+fn best_landing(target: Target, reply: Part, aim: Aim) -> (Size, Gain)? {
+  claim if result is some((at, gain)) {
+    at < target.landings.size and gain.exact() == target.due(at, reply) and gain.chimes != 0
   }
 
-  (opening, gain) = try best
-  Suggestion { words, letters: signs.map(sign => sign.letter), number, opening, gain }
+  // No landing that chimes does better, and no earlier one does as well.
+  claim every other in 0..target.landings.size {
+    is_settled(result, other, target.due(other, reply), aim)
+  }
+
+  var best: (Size, Gain)? = none
+  for at, landing in target.landings {
+    invariant if best is some((found, gain)) {
+      found < at and gain.exact() == target.due(found, reply) and gain.chimes != 0
+    }
+
+    invariant every other in 0..at { is_settled(best, other, target.due(other, reply), aim) }
+
+    if target.is_deep_in_hold(at, reply) { continue }
+    gain = duet.forecast(target.strokes[landing.opening.cue.sign..], reply.strokes, landing.start)
+    if gain.chimes == 0 { continue }
+    if best is some((_, rival)) and rank_of(rival, aim) <= rank_of(gain, aim) { continue }
+    best = (at, gain)
+  }
+
+  best
+}
+
+spec fn is_settled(best: (Size, Gain)?, at: Int, gain: ExactGain, aim: Aim) -> Bool {
+  gain.chimes == 0
+    or (best is some((best_at, best_gain))
+      and (beats(best_gain.exact(), gain, aim)
+        or (best_at <= at and not beats(gain, best_gain.exact(), aim))))
+}
+
+spec fn beats(one: ExactGain, other: ExactGain, aim: Aim) -> Bool {
+  lead = (one.wins - one.gives) - (other.wins - other.gives)
+  mirrors = one.mirrors - other.mirrors
+  (first, second) = if aim == :points { (lead, mirrors) } else { (mirrors, lead) }
+  first > 0 or (first == 0 and (second > 0 or (second == 0 and one.chimes > other.chimes)))
 }
 
 // Each suggestion is written as a comment and two lines of a script.
