@@ -135,7 +135,13 @@ pub fn rows_of(source: Str) -> List<Str> {
 
   var rows = List<Str>()
   for line in source.trim_prefix("\u{feff}").lines() {
-    for row in line.split('\r') { rows.push(row) }
+    invariant every row in rows { not row.has('\r') and not row.has('\n') }
+
+    for row in line.split('\r') {
+      invariant every done in rows { not done.has('\r') and not done.has('\n') }
+
+      rows.push(row)
+    }
   }
 
   // A CR at the very end closes the last line, and doesn't begin another.
