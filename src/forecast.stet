@@ -73,12 +73,6 @@ pub fn forecast(partner: [Stroke], reply: [Stroke], delay: Size) -> Gain {
   }
 
   proof set_aside_first_to_end(partner[partner_done..], reply[reply_done..], delay)
-  prove every total: Total { gain.count(total) == earned(partner, reply, total, delay) }
-  prove gain.count(:chimes) == earned(partner, reply, :chimes, delay)
-  prove gain.count(:mirrors) == earned(partner, reply, :mirrors, delay)
-  prove every side: Side {
-    gain.count(:points(side)) == earned(partner, reply, :points(side), delay)
-  }
 
   gain
 }
@@ -117,7 +111,6 @@ proof fn earns_alike(partner: [Stroke], reply: [Stroke], total: Total, one: Size
 
   if reply.size > 1 { earns_alike(partner, reply[1..], total, one, other) }
   if reply.size == 1 {
-    set_aside_first_to_end(partner, reply[1..], one)
     set_aside_first_to_end(partner, reply[1..], other)
     set_aside_first_to_end(partner[1..], reply[1..], one)
     set_aside_first_to_end(partner[1..], reply[1..], other)

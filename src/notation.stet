@@ -138,6 +138,7 @@ pub fn rows_of(source: Str) -> List<Str> {
     invariant every row in rows { not row.has('\r') and not row.has('\n') }
 
     for row in line.split('\r') {
+      // The prover doesn't always find this one by itself.
       invariant every done in rows { not done.has('\r') and not done.has('\n') }
 
       rows.push(row)
