@@ -7,6 +7,7 @@ two blades meet. Whoever got there second takes the point.
     stet build                                                  # builds tmp/main
     tmp/main play exchanges/mud-and-suds.glass -o out/mud       # saves duet.wav and score.svg there
     tmp/main mirror smudge                                      # lists the letters that meet these
+    tmp/main reply exchanges/mud-and-suds.glass                 # suggests what to say next
 
 `play` always prints a chart, with a column for each half beat. Leave out `-o` to try a reply
 quickly, and use `-` for standard input:
@@ -20,8 +21,8 @@ quickly, and use `-` for standard input:
 
     4 chimes. Inside 0, outside 4. Outside wins.
 
-The exit code is 1 for a script that's refused, 2 for a wrong option or a file that can't be read,
-and 3 if the output can't be written.
+The exit code is 1 for a script, a word list or a `--take` that's refused, 2 for a wrong option or a
+file that can't be read, and 3 if the output can't be written.
 
 ## Writing a script
 
@@ -80,6 +81,56 @@ Three exchanges are included:
 On the card, a new panel begins whenever someone moves. Each cleaner is drawn from the front, the
 inside one on the left, which is also where you hear them.
 
+## Finding a reply
+
+    reply SCRIPT [--words FILE] [--top N] [--take N] [--mirrors]
+
+`reply` suggests what the other cleaner could say to the script's last spoken line, and where to cut
+in. It prints the best 10, or `--top N`, or else `No reply chimes.`
+
+    $ echo 'in: Hello.' | tmp/main reply - --top 2
+    # 1. Wins 5, gives 0, chimes 7, mirrors 2.
+    in: /Hello.
+    out: (back to work)
+
+    # 2. Wins 5, gives 0, chimes 6, mirrors 1.
+    in: H/ello.
+    out: (crystal clear)
+
+The numbers are what the reply adds to the duet: the points that it wins, those that it gives the
+partner, its chimes, and its mirrors, which are the `2`s in the chart.
+
+`--take N` prints the whole script with suggestion N in it instead. Pipe that into `play -`, or into
+`reply -` for a rally:
+
+    $ echo 'in: Hello.' | tmp/main reply - --take 1 | tmp/main reply - --take 1 |
+        tmp/main reply - --take 1 | tee rally.glass
+    in: /Hello.
+    out: (/back to work)
+    in: /vinegar
+    out: (nice ladder)
+    $ tmp/main play rally.glass
+    beat     1       5       9       13
+    inside   H-E-L-L-O-  V-I-N-E-G-A-R-
+    outside   BACK TO WORK  NICE LADDER
+    chimes     12  11 2  2  11 1 1211 2
+    point      =o  =o o  =  o= = =o=o o
+
+    19 chimes. Inside 0, outside 11. Outside wins.
+
+That rally ends there, since the last reply is over before the inside cleaner has had a beat's rest.
+
+- **The words** come from [a built-in list](src/sweet_talk.txt), or from `--words FILE`, which has a
+  word or phrase on each line. Spaces around one, blank lines and `#` comments are ignored. An entry
+  that has a `/`, or that a script would refuse, is skipped, and standard error says how many were.
+  A list with no usable entry is refused. Either file may be `-`, but not both.
+- **The tries.** Each entry is tried as written and, if it has no brackets, hurried as a whole. It
+  cuts in before each letter of the last line, and each `~` that holds one. If you put a `/` in that
+  line, that's the only cue. A try with no chime is dropped.
+- **The order** is by wins minus gives, then mirrors, then chimes. `--mirrors` swaps the first two.
+  Ties go to the fewest letters, the earliest entry, as written before hurried, and the earliest
+  `/`. Of the tries that spell the same letters, only the best is kept.
+
 ## What's proved, and what's tested
 
 Proved, for every input:
@@ -104,6 +155,11 @@ Proved, for every input:
   removed after the output folder has been locked, and after the system has said that it isn't the
   script's own file. That doesn't cover a script that comes through a pipe, or a file that another
   program moves in the meantime.
+- **Replies.** `reply` changes no file. It accepts just the scripts that `play` does, and those whose
+  only fault is a `/` in the last spoken line. Given the letters' times, a try's four numbers equal
+  the same count over pairs of letters as the final totals. Of the openings that were found, each
+  wording gets the best that chimes, and the earliest in a tie. Those tries are then put in order of
+  rank, and one is only left out for a try with its letters that ranks at least as high.
 
 The proofs stop at those values, and say nothing of a run that panics or runs out of memory. Only
 tested:
@@ -117,6 +173,11 @@ tested:
 - **That the two agree.** test/agree.py runs the built program on the exchanges and the alphabet. It
   reads the letters from the drawn arms, and measures the notes, the chimes and the end of each
   letter in every half beat of the WAV.
+- **The rest of `reply`:** finding the openings, when a reply lands and which letters it can reach,
+  what makes one wording rank above another, the word list and what's printed. So it's tested, and
+  not proved, that `play` accepts every suggestion and scores it the same, and that no better try is
+  missed. The suggestions for generated scripts are compared with a model that writes out and plays
+  every try. test/reply.py times 100,000 words against a 40-letter line, after 1,000 earlier lines.
 - The chart, the wording of the verdict, and the `mirror` command.
 - That the figures turn pink gradually, and not all at once.
 - That the command passes each step's result to the next.
