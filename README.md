@@ -7,7 +7,7 @@ two blades meet. Whoever got there second takes the point.
     stet build                                                  # builds tmp/main
     tmp/main play exchanges/mud-and-suds.glass -o out/mud       # saves duet.wav and score.svg there
     tmp/main mirror smudge                                      # lists the letters that meet these
-    tmp/main reply exchanges/mud-and-suds.glass                 # suggests what to say next
+    tmp/main reply exchanges/cold-shoulder.glass                # suggests what to say next
 
 `play` always prints a chart, with a column for each half beat. Leave out `-o` to try a reply
 quickly, and use `-` for standard input:
@@ -156,10 +156,11 @@ Proved, for every input:
   script's own file. That doesn't cover a script that comes through a pipe, or a file that another
   program moves in the meantime.
 - **Replies.** `reply` changes no file. It accepts just the scripts that `play` does, and those whose
-  only fault is a `/` in the last spoken line. Given the letters' times, a try's four numbers equal
-  the same count over pairs of letters as the final totals. Of the openings that were found, each
-  wording gets the best that chimes, and the earliest in a tie. Those tries are then put in order of
-  rank, and one is only left out for a try with its letters that ranks at least as high.
+  only fault is that nobody cuts in at the last line's `/`. Given the letters' times, a try's four
+  numbers equal the same count over pairs of letters as the final totals. Of the places that were
+  found for a `/`, each wording of an entry gets the best that chimes, and the earliest in a tie.
+  Those tries are then put in order of rank, and before `--top` cuts the list, one is only left out
+  for a try with its letters that ranks at least as high.
 
 The proofs stop at those values, and say nothing of a run that panics or runs out of memory. Only
 tested:
@@ -173,11 +174,12 @@ tested:
 - **That the two agree.** test/agree.py runs the built program on the exchanges and the alphabet. It
   reads the letters from the drawn arms, and measures the notes, the chimes and the end of each
   letter in every half beat of the WAV.
-- **The rest of `reply`:** finding the openings, when a reply lands and which letters it can reach,
-  what makes one wording rank above another, the word list and what's printed. So it's tested, and
-  not proved, that `play` accepts every suggestion and scores it the same, and that no better try is
-  missed. The suggestions for generated scripts are compared with a model that writes out and plays
-  every try. test/reply.py times 100,000 words against a 40-letter line, after 1,000 earlier lines.
+- **The rest of `reply`:** finding the places for a `/`, when a reply lands, which letters it can
+  reach, what makes one wording rank above another, the word list and what's printed. So it's
+  tested, and not proved, that `play` accepts every suggestion and scores it the same, and that no
+  better try is missed. The suggestions for generated scripts are compared with a model that writes
+  out and plays every try. test/reply.py times 100,000 words against a 40-letter line, after 1,000
+  earlier lines.
 - The chart, the wording of the verdict, and the `mirror` command.
 - That the figures turn pink gradually, and not all at once.
 - That the command passes each step's result to the next.
