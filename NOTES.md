@@ -22,6 +22,9 @@ None.
 13. No chiming try that's left out ranks above one that's shown, unless a better one with its letters
     is shown.
 14. `reply` changes no file.
+15. A script's tempo never changes its chart, or what `reply` suggests for it.
+16. A script with no `tempo:` line, or with `tempo: 140`, saves the same sound and picture as its
+    lines did before scripts had a tempo, byte for byte.
 
 ## Other rules
 - D, N, R and U keep their chord from both sides, since they're their own mirror images. Only the
@@ -43,11 +46,18 @@ None.
   would change the word. The punctuation that's allowed is `. , ; : ! ? ' " - ‘ ’ “ ” – — …`.
 - A script is UTF-8, and its lines end in LF, CR LF or a lone CR, in any mix. Each counts once in a
   mistake's line number. No other character ends a line.
+- A tempo may have leading zeros, so `tempo: 070` is 70, and the card says 70.
+- A bad tempo's place is its first character after any spaces and tabs, or the end of the line if
+  there's none. A second `tempo:` line is refused at column 1, whatever it says.
+- Each half beat begins at its exact time, rounded down to a whole sample, so no tempo drifts.
+- The tempo sets how long a note lasts. Its scoop, judder and fades, and a chime's decay, take the
+  same time at any tempo.
 - A chime is two octaves above its spot's note, and is damped as the blades part.
 - A caption has at most 11 characters of its word, and fewer if they wouldn't fit in the cleaner's
   half. Dots show where it's cut. It's measured for Helvetica or Arial, which the card asks for.
 - The blush grows with time, and faster at each chime. The last panel is always fully pink.
 - A duet longer than a WAV file can hold, about 6 hours and 45 minutes, has a chart but isn't saved.
+  That's its length at its own tempo, so a slower duet has room for fewer beats.
 - The old pair stays until both new files have been written. Then the old score is removed, the duet
   is replaced, and the new score is put beside it. So a run that fails or is stopped may leave a
   duet with no score, but never part of a file. One that's stopped may also leave hidden files that
