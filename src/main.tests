@@ -1,6 +1,8 @@
 // These tests run the real main on a simulated machine.
+import codec
 import file_details
 import io
+import sha256
 import system
 import server/scenarios { CommandResult, run_command, start_command }
 import ./banter { Turn }
@@ -212,6 +214,22 @@ test "play saves the duet and the score in the folder that it's given" with scen
     expect run_command("play good -o new/take") == run_command("play good")
     expect scenarios.read_file_bytes("new/take/duet.wav")?.size == 44 + 5 * 9450 * 4
     expect scenarios.read_file("new/take/score.svg")?.ends_with("</svg>\n") == true
+  })
+}
+
+fn digest_of(name: Str) -> Text {
+  codec.hex(sha256.sha256(scenarios.read_file_bytes(name) else panic("the file was saved")))
+}
+
+// These digests are of the files that were saved before scripts had a tempo.
+test "at the usual tempo, the sound and the picture keep every byte" with scenarios {
+  script = "title: Mud\nin: (Oh,) /mud~.\nout: Suds~!\n"
+  with_tool(() => {
+    expect run_command("play - -o take", input: script).exit_code == 0
+    expect digest_of("take/duet.wav")
+      == "46480e34acca07365e7bba74140f04ce52b4c7174ae4d233813d6415e0e541f1"
+    expect digest_of("take/score.svg")
+      == "5fa6a8659be3167202742ce7f07d9ad2fd985cf160b6ef0daf56a94041453385"
   })
 }
 
