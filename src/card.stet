@@ -4,8 +4,7 @@ import ./briefing
 import ./cartoon
 import ./chart
 import ./duet { Panel }
-import ./notation { Script }
-import ./sound
+import ./notation { Script, Tempo }
 
 const columns = 4
 const gap = 12
@@ -24,7 +23,7 @@ pub fn draw<E>(script: Script, panels: [Panel], add: fn([u8]) fails E) {
   add(
     "<svg xmlns=\"http://www.w3.org/2000/svg\" width=\"{width}\" height=\"{height}\" viewBox=\"0 0 {width} {height}\" {shared_style}>\n"
   )
-  add(heading(script.title else "Both Sides of the Glass", height).xml())
+  add(heading(script.title else "Both Sides of the Glass", script.tempo, height).xml())
   add(placed("briefing", margin, intro_top, intro.drawing).xml())
 
   for at, each in cartoon.from_panels(panels) {
@@ -43,7 +42,7 @@ fn placed(class: Str, x: Int, y: Int, drawing: Html) -> Html {
   "\n<g class='{class}' transform='translate({x} {y})'>{drawing}</g>"
 }
 
-fn heading(title: Str, card_height: Int) -> Html {
+fn heading(title: Str, tempo: Tempo, card_height: Int) -> Html {
   // No capital is much wider than the font's size.
   font_size = min(44.0, F64(width - 2 * margin) / F64(max(title.char_count(), 1)))
   """
@@ -51,7 +50,7 @@ fn heading(title: Str, card_height: Int) -> Html {
     <rect width="{width}" height="{card_height}" fill="#eef1f4"/>
     <rect width="{width}" height="{heading_height}" fill="#2c3644"/>
     <text x="{margin}" y="56" font-size="{font_size}" font-weight="bold" text-anchor="start" fill="#fff">{title}</text>
-    <text x="{margin}" y="86" font-size="16" letter-spacing="2" text-anchor="start" fill="#ffd91a">FOR YOUR SAFETY, PLEASE STUDY BOTH SIDES OF THE GLASS · {sound.beats_per_minute} BEATS A MINUTE</text>
+    <text x="{margin}" y="86" font-size="16" letter-spacing="2" text-anchor="start" fill="#ffd91a">FOR YOUR SAFETY, PLEASE STUDY BOTH SIDES OF THE GLASS · {tempo} BEATS A MINUTE</text>
     """
 }
 

@@ -123,7 +123,7 @@ fn save(script: notation.Script, panels: [duet.Panel], folder: Path, script_path
     fail Failure.mistake("saving in that folder would overwrite the script")
   }
 
-  header = sound.header(duet.length(panels)) catch _ {
+  header = sound.header(duet.length(panels), script.tempo) catch _ {
     fail Failure.mistake("the duet is too long for a WAV file, which holds 6 hours and 45 minutes")
   }
 
@@ -138,7 +138,7 @@ fn save(script: notation.Script, panels: [duet.Panel], folder: Path, script_path
     picture.sync()
     save_by_writer(wav, recording => {
       recording.add(header)
-      sound.play(panels, bytes => recording.add(bytes))
+      sound.play(panels, script.tempo, bytes => recording.add(bytes))
       recording.sync()
       io.remove(svg)
     })

@@ -7,7 +7,11 @@ import ./semaphore { Letter }
 // Time is counted in ticks, which are half beats.
 pub const ticks_per_beat = 2
 
-pub data Script { title: Text?, lines: List<Line> }
+// In beats a minute.
+pub type Tempo = Int where 40 <= it <= 300
+const usual_tempo = 140
+
+pub data Script { title: Text?, tempo: Tempo, lines: List<Line> }
 
 pub data Line {
   side: Side,
@@ -85,7 +89,7 @@ fn read_rows(rows: [Str]) -> (Script, Place?) {
     (result.1 is not none) == (spoken_in(rows).last() is some(last) and has_cut(last))
   }
 
-  var script = Script { title: none, lines: [] }
+  var script = Script { title: none, tempo: usual_tempo, lines: [] }
   var open_cut: Place? = none
   for index, row in rows {
     invariant are_lines_for(script.lines, spoken_in(rows[..index]))

@@ -1,12 +1,10 @@
 // Mixes the panels into a 16-bit stereo WAV file.
 import ./duet { Panel }
 import ./glass { Side }
-import ./notation { ticks_per_beat }
+import ./notation { Tempo, ticks_per_beat }
 import ./voices
 
-pub const beats_per_minute = 140
 const frames_per_second = 44_100
-const frames_per_tick = frames_per_second * 60 / (beats_per_minute * ticks_per_beat)
 const bytes_per_frame = 4
 
 // The inside cleaner is on the left, as in the picture. Four blades and two chimes at their loudest
@@ -15,16 +13,23 @@ const near_gain = 0.17
 const far_gain = 0.06
 const chime_gain = 0.26
 
+// The frame at which a tick begins. At most tempos a tick isn't a whole number of frames, so this
+// counts from the start of the duet, and the rounding never adds up.
+fn frame_at(tick: Size, tempo: Tempo) -> Int {
+  tick * frames_per_second * 60 / (tempo * ticks_per_beat)
+}
+
 // A WAV file's size has to fit in 32 bits, which allows for nearly seven hours.
 pub type TooLong {}
 
-pub fn header(ticks: Size) -> List<u8> {
+pub fn header(ticks: Size, tempo: Tempo) -> List<u8> {
   other_bytes = 36
-  if ticks > (Int(u32.max_value()) - other_bytes) / (frames_per_tick * bytes_per_frame) {
-    fail TooLong {}
-  }
+  max_frames = (Int(u32.max_value()) - other_bytes) / bytes_per_frame
 
-  sample_bytes = ticks * frames_per_tick * bytes_per_frame
+  // The first test keeps the second from overflowing.
+  if ticks > max_frames or frame_at(ticks, tempo) > max_frames { fail TooLong {} }
+
+  sample_bytes = frame_at(ticks, tempo) * bytes_per_frame
 
   var bytes = copy "RIFF".bytes
   bytes.put_le32(u32(other_bytes + sample_bytes))
@@ -42,19 +47,19 @@ pub fn header(ticks: Size) -> List<u8> {
 }
 
 // Passes on the samples that follow the header, a tick at a time.
-pub fn play<E>(panels: [Panel], add: fn([u8]) fails E) {
+pub fn play<E>(panels: [Panel], tempo: Tempo, add: fn([u8]) fails E) {
   for panel in panels {
-    for tick in panel.start..panel.end { add(samples(panel, tick)) }
+    for tick in panel.start..panel.end { add(samples(panel, tick, tempo)) }
   }
 }
 
-fn samples(panel: Panel, tick: Size) -> List<u8> {
+fn samples(panel: Panel, tick: Size, tempo: Tempo) -> List<u8> {
   meetings = panel.meetings()
   var bytes = List<u8>()
-  for frame in tick * frames_per_tick..(tick + 1) * frames_per_tick {
-    inside = squeaks(panel, :inside, frame)
-    outside = squeaks(panel, :outside, frame)
-    (age, left) = timing_of(frame, panel.start, panel.end)
+  for frame in frame_at(tick, tempo)..frame_at(tick + 1, tempo) {
+    inside = squeaks(panel, :inside, frame, tempo)
+    outside = squeaks(panel, :outside, frame, tempo)
+    (age, left) = timing_of(frame, panel.start, panel.end, tempo)
     chimes = chime_gain * meetings.sum(spot => voices.chime(spot, age, left))
     bytes.put_le16(quantize(near_gain * inside + far_gain * outside + chimes))
     bytes.put_le16(quantize(far_gain * inside + near_gain * outside + chimes))
@@ -63,16 +68,16 @@ fn samples(panel: Panel, tick: Size) -> List<u8> {
   bytes
 }
 
-fn squeaks(panel: Panel, side: Side, frame: Int) -> F64 {
+fn squeaks(panel: Panel, side: Side, frame: Int, tempo: Tempo) -> F64 {
   stroke = panel.stroke(side) else return 0.0
-  (age, left) = timing_of(frame, stroke.start, stroke.end)
+  (age, left) = timing_of(frame, stroke.start, stroke.end, tempo)
   glass.chord(side, stroke.letter).sum(spot => voices.squeak(side, spot, age, left))
 }
 
 // The seconds since the tick `start`, and until the tick `end`.
-fn timing_of(frame: Int, start: Size, end: Size) -> (F64, F64) {
+fn timing_of(frame: Int, start: Size, end: Size, tempo: Tempo) -> (F64, F64) {
   second = F64(frames_per_second)
-  (F64(frame - start * frames_per_tick) / second, F64(end * frames_per_tick - frame) / second)
+  (F64(frame - frame_at(start, tempo)) / second, F64(frame_at(end, tempo) - frame) / second)
 }
 
 fn quantize(sample: F64) -> u16 {
