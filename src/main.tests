@@ -127,6 +127,52 @@ test "a lone CR ends a title or a comment" with scenarios {
   )
 }
 
+const slow_mud = "title: Slow Mud\ntempo: 70\nin:  /Mud~.\nout: Suds~!\n"
+
+test "the chart counts beats, whatever the tempo" with scenarios {
+  expect_chart(slow_mud, """
+    beat     1       5
+    inside   M-U-D---
+    outside   S-U-D-S---
+    chimes    2 2 2
+    point     o o o
+
+    6 chimes. Inside 0, outside 6. Outside wins.
+
+    """)
+
+  expect_chart(
+    "in: /um\n  TEMPO:\t300  \r\nout: us\n",
+    """
+      beat     1
+      inside   U-M-
+      outside   U-S-
+      chimes    2 2
+      point     o o
+
+      4 chimes. Inside 0, outside 4. Outside wins.
+
+      """,
+  )
+}
+
+test "a bad tempo, a second one and an unknown label are refused with their places" with scenarios {
+  range = "the tempo has to be a whole number from 40 to 300, in digits alone"
+  (script, complaint) = each(
+    ("in: hi\ntempo: 39\n", "2:8: {range}"),
+    ("tempo: 301\nin: hi\n", "1:8: {range}"),
+    ("title: Brisk\n\ntempo: 90.5\nin: hi\n", "3:8: {range}"),
+    ("tempo: 100\nin: hi\nout: oh\ntempo: 100\n", "4:1: the script already has a tempo"),
+    ("speed: 70\nin: hi\n", "1:1: a line has to begin with in:, out:, title:, tempo: or #"),
+  )
+
+  with_tool(() => {
+    scenarios.write_file("talk.glass", script)
+    expect run_command("{each("play", "reply")} talk.glass")
+      == CommandResult { exit_code: 1, stderr: "glass: talk.glass:{complaint}\n" }
+  })
+}
+
 test "CR, CR LF and LF each count once in a mistake's line number" with scenarios {
   with_tool(() => {
     scenarios.write_file("mixed.glass", "# note\rin: hi\r\n\nout: at 8\n")
@@ -223,13 +269,41 @@ fn digest_of(name: Str) -> Text {
 
 // These digests are of the files that were saved before scripts had a tempo.
 test "at the usual tempo, the sound and the picture keep every byte" with scenarios {
-  script = "title: Mud\nin: (Oh,) /mud~.\nout: Suds~!\n"
+  script = "title: Mud\nin: (Oh,) /mud~.\nout: Suds~!\n" + each("", "tempo: 140\n")
   with_tool(() => {
     expect run_command("play - -o take", input: script).exit_code == 0
     expect digest_of("take/duet.wav")
       == "46480e34acca07365e7bba74140f04ce52b4c7174ae4d233813d6415e0e541f1"
     expect digest_of("take/score.svg")
       == "5fa6a8659be3167202742ce7f07d9ad2fd985cf160b6ef0daf56a94041453385"
+  })
+}
+
+test "half the tempo takes twice as long, and changes only the card's heading" with scenarios {
+  with_tool(() => {
+    scenarios.write_file("slow.glass", slow_mud)
+    scenarios.write_file("usual.glass", slow_mud.replace("tempo: 70\n", ""))
+    expect run_command("play slow.glass -o slow") == run_command("play usual.glass -o usual")
+    expect scenarios.read_file_bytes("usual/duet.wav")?.size == 44 + 11 * 9450 * 4
+
+    wav = scenarios.read_file_bytes("slow/duet.wav") else panic("the duet was saved")
+    expect wav.size == 44 + 2 * 11 * 9450 * 4 and wav.le32(40) == 2 * 11 * 9450 * 4
+
+    svg = scenarios.read_file("slow/score.svg") else panic("the score was saved")
+    expect svg.contains(" 70 BEATS A MINUTE<")
+    expect scenarios.read_file("usual/score.svg") == svg.replace(" 70 BEATS", " 140 BEATS")
+  })
+}
+
+test "a duet that's only too long because it's slow isn't saved" with scenarios {
+  with_tool(() => {
+    script = "tempo: 40\nin: a{"~".repeat(16_231)}"
+    expect run_command("play - -o take", input: script) == CommandResult {
+      exit_code: 1,
+      stderr: "glass: the duet is too long for a WAV file, which holds 6 hours and 45 minutes\n",
+    }
+
+    expect saved_in("take") == (none, none)
   })
 }
 
@@ -592,6 +666,42 @@ test "--take prints the whole script with one suggestion in it" with scenarios {
 
       """,
   }
+}
+
+test "reply accepts a tempo, and --take keeps it as written" with scenarios {
+  (script, words) = ("in: Mud~.\nTempo:  40\n", "tea\nSuds!\n")
+  expect run_reply(script, words) == CommandResult {
+    stdout: """
+      # 1. Wins 6, gives 0, chimes 6, mirrors 3.
+      in: /Mud~.
+      out: Suds!
+
+      # 2. Wins 3, gives 0, chimes 3, mirrors 0.
+      in: Mu/d~.
+      out: (tea)
+
+      """,
+  }
+
+  expect run_reply(script, words, "--take 1")
+    == CommandResult { stdout: "in: /Mud~.\nTempo:  40\nout: Suds!\n" }
+}
+
+test "no tempo, on any line, changes the chart or the suggestions" (
+  turns: List<Turn>,
+  tempo: notation.Tempo,
+  place: u8,
+) with scenarios {
+  plain = banter.script_of(turns)
+  var rows = plain.lines().map(row => copy row)
+  rows.insert(Int(place) % (rows.size + 1), "tempo: {tempo}")
+  with_tool(() => {
+    scenarios.write_file("words", "tea\nSuds!\nquite cute\n")
+    for command in ["play -", "reply - --words words"] {
+      expect run_command(command, input: rows.join("\n"))
+        == CommandResult { stdout: run_command(command, input: plain).stdout }
+    }
+  })
 }
 
 test "--take refuses a suggestion that isn't there" with scenarios {

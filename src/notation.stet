@@ -35,8 +35,10 @@ type Length = Size where it > 0
 
 pub table Problem | message: Str {
   not_utf8        | "the script isn't UTF-8 text"
-  no_speaker      | "a line has to begin with in:, out:, title: or #"
+  no_speaker      | "a line has to begin with in:, out:, title:, tempo: or #"
   second_title    | "the script already has a title"
+  second_tempo    | "the script already has a tempo"
+  bad_tempo       | "the tempo has to be a whole number from 40 to 300, in digits alone"
   no_sign         | "there's no sign for this character. Use the letters A to Z, and spell numbers out"
   no_letters      | "this line has no letters to signal"
   pause_at_end    | "this pause needs a letter after it. To hold a letter, put ~ right behind it"
@@ -90,7 +92,7 @@ fn read_rows(rows: [Str]) -> (Script, Place?) {
   }
 
   var script = Script { title: none, tempo: usual_tempo, lines: [] }
-  var open_cut: Place? = none
+  var open_cut: Place? = none, has_tempo = false
   for index, row in rows {
     invariant are_lines_for(script.lines, spoken_in(rows[..index]))
     invariant begins_well(rows[..index])
@@ -104,6 +106,7 @@ fn read_rows(rows: [Str]) -> (Script, Place?) {
     if is_ignored(row) { continue }
     start = Place { line: index + 1, column: 1 }
     (label, some(words)) = row.cut(':') else fail start.mistake(:no_speaker)
+    words_column = label.char_count() + 2
 
     side: Side = match label.trim().lower_ascii() {
       "in" => :inside
@@ -113,6 +116,12 @@ fn read_rows(rows: [Str]) -> (Script, Place?) {
         script.title = words.trim()
         continue
       }
+      "tempo" => {
+        if has_tempo { fail start.mistake(:second_tempo) }
+        script.tempo = read_tempo(words, Place { ..start, column: words_column })
+        has_tempo = true
+        continue
+      }
       else => fail start.mistake(:no_speaker)
     }
 
@@ -120,7 +129,7 @@ fn read_rows(rows: [Str]) -> (Script, Place?) {
       fail cut.mistake(:nobody_cuts_in)
     }
 
-    (line, cut) = read_line(side, words.char_list(), start, label.char_count() + 2)
+    (line, cut) = read_line(side, words.char_list(), start, words_column)
     open_cut = cut
     script.lines.push(line)
   }
@@ -128,6 +137,16 @@ fn read_rows(rows: [Str]) -> (Script, Place?) {
   if script.lines.is_empty() { fail Mistake { line: 1, column: 1, problem: :no_lines } }
 
   (script, open_cut)
+}
+
+const gaps = ascii_set(" \t")
+
+fn read_tempo(words: Str, start: Place) -> Tempo {
+  if words.trim_chars(gaps).to_u64() is some(number) and Tempo.of(number) is some(tempo) {
+    return tempo
+  }
+
+  fail Place { ..start, column: start.column + words.skip(0, gaps) }.mistake(:bad_tempo)
 }
 
 pub fn is_ignored(row: Str) -> Bool { row.is_blank() or row.trim().starts_with("#") }

@@ -59,6 +59,44 @@ test "each mistake is refused with its place" {
   expect parse("# nothing") fails Mistake { line: 1, column: 1, problem: :no_lines }
 }
 
+test "a tempo is any whole number from 40 to 300, and is 140 if there's none" {
+  expect parse("# tempo: 70\ntitle: tempo: 70\nin: tempo: slow").tempo == 140
+  for number in 0..=400 {
+    source = "tempo: {number}\nin: a"
+    if 40 <= number <= 300 {
+      expect parse(source).tempo == number
+    } else {
+      expect parse(source) fails Mistake { line: 1, column: 8, problem: :bad_tempo }
+    }
+  }
+}
+
+test "a tempo may stand wherever a title may, and changes no line" {
+  var rows: List<Text> = ["title: T", "in: /um", "out: us"]
+  plain = parse(rows.join("\n"))
+  rows.insert(each(0..=3), each("tempo:70", " \tTeMPO : \t70\t ", "tempo: {"0".repeat(30)}70"))
+  expect parse(rows.join(each(Ending.all).text)) == Script { ..plain, tempo: 70 }
+}
+
+test "anything else after tempo: is refused where it begins" {
+  numbers = ["+70", "-70", "70.0", "7e1", "0x46", "1_00", "7 0", "７０", "18446744073709551686"]
+  others = ["", "slow", "70 bpm", "70 # slow", "70:", "\u{c}70", "70\u{c}", "70\u{b}", "\u{a0}70"]
+  for words in each(numbers, others) {
+    expect parse("in: a\n Tempo: \t{words}") fails Mistake {
+      line: 2,
+      column: 10,
+      problem: :bad_tempo,
+    }
+  }
+
+  expect parse("tempo:\nin: a") fails Mistake { line: 1, column: 7, problem: :bad_tempo }
+}
+
+test "a second tempo is refused, whatever the two say" {
+  source = "tempo: {each(70, 140)}\nin: a\ntempo: {each("70", "140", "slow")}"
+  expect parse(source) fails Mistake { line: 3, column: 1, problem: :second_tempo }
+}
+
 table Piece | text: Str {
   lower     | "a"
   upper     | "Z"
