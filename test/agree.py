@@ -5,7 +5,7 @@ import array, cmath, math, os, pathlib, re, subprocess, wave
 import xml.etree.ElementTree as tree
 
 SIDES = ["inside", "outside"]
-RATE, FRAMES_PER_TICK, WINDOW = 44100, 9450, 3000
+RATE, WINDOW = 44100, 3000
 PANEL_WIDTH = 380
 
 # A semaphore chart as its reader sees it, by the points of the compass.
@@ -48,9 +48,9 @@ def alone(samples, first_frame, frames, ear):
     return [near - far * 6 / 17 for near, far in zip(both[ear::2], both[1 - ear :: 2])]
 
 
-def has_lifted(samples, tick, ear):
-    """Whether a cleaner's sound has died away just before this tick."""
-    loudest = max(map(abs, alone(samples, tick * FRAMES_PER_TICK - 100, 100, ear))) / 32767
+def has_lifted(samples, frame, ear):
+    """Whether a cleaner's sound has died away just before this frame."""
+    loudest = max(map(abs, alone(samples, frame - 100, 100, ear))) / 32767
     assert not 0.01 < loudest < 0.02, "neither held nor lifted"
     return loudest <= 0.01
 
@@ -79,9 +79,17 @@ def check(script):
         assert (sound.getnchannels(), sound.getsampwidth(), sound.getframerate()) == (2, 2, RATE)
         samples = array.array("h", sound.readframes(sound.getnframes()))
 
+    # The sound has to keep the time that the card's heading gives.
+    card = tree.parse("take/score.svg").getroot()
+    [tempo] = re.findall(r"(\d+) BEATS A MINUTE", "".join(card.itertext()))
+    assert [tempo] == (re.findall("^tempo: (.*)", script.read_text(), re.MULTILINE) or ["140"])
+
+    def frame_at(tick):
+        return tick * 30 * RATE // int(tempo)
+
     tick = 0
     spelled = {side: "" for side in SIDES}
-    for number, panel in enumerate(find(tree.parse("take/score.svg").getroot(), "panel"), 1):
+    for number, panel in enumerate(find(card, "panel"), 1):
         where = f"{script}, panel {number}"
         assert find(panel, "number")[0].text == str(number), where
 
@@ -105,7 +113,7 @@ def check(script):
         start, end = [2 * (int(whole) - 1) + len(half) for whole, half in beats]
         assert start == tick, where
         for tick in range(start, end):
-            first = tick * FRAMES_PER_TICK + 3200
+            first = (frame_at(tick) + frame_at(tick + 1) - WINDOW) // 2
             for side, ear in ears.items():
                 channel = samples[2 * first + ear : 2 * (first + WINDOW) : 2]
                 assert heard(channel, CHIME_PROBES, 0.002) == shared, where
@@ -113,11 +121,11 @@ def check(script):
                 notes = heard(alone(samples, first, WINDOW, ear), NOTE_PROBES, 0.043)
                 assert notes == blades[side], where
                 # A letter may last for several panels. It's written down when it's heard to end.
-                if has_lifted(samples, tick + 1, ear):
+                if has_lifted(samples, frame_at(tick + 1), ear):
                     spelled[side] += shown[side]
         tick = end
 
-    assert len(samples) == 2 * tick * FRAMES_PER_TICK, script
+    assert len(samples) == 2 * frame_at(tick), script
 
     for side, label in zip(SIDES, ["in", "out"]):
         lines = re.findall(f"^{label}:(.*)", script.read_text(), re.MULTILINE)
@@ -131,3 +139,9 @@ exchanges = sorted((pathlib.Path(__file__).resolve().parent.parent / "exchanges"
 assert exchanges
 for script in [alphabets, *exchanges]:
     check(script)
+
+# At 97 and 299, half a beat isn't a whole number of frames.
+for tempo in [40, 97, 299, 300]:
+    paced = pathlib.Path(f"alphabets-{tempo}.glass")
+    paced.write_text(f"{alphabets.read_text()}tempo: {tempo}\n")
+    check(paced)
