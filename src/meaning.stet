@@ -153,15 +153,33 @@ spec fn are_lines_for(lines: [Line], spoken: [Str]) -> Bool {
 
 spec fn has_cut(row: Str) -> Bool { marked_cue(words_of(row)) is not none }
 
+spec fn tempo_digits(words: Str) -> [u8] { words.trim_chars(ascii_set(" \t")).bytes }
+
+spec fn is_a_tempo(words: Str) -> Bool {
+  opaque
+  (every digit in tempo_digits(words) { '0' <= digit <= '9' }) and 40 <= written_tempo(words) <= 300
+}
+
+spec fn written_tempo(words: Str) -> Int { value_of_digits(tempo_digits(words), 10) }
+
+// The tempo is the one that's written, on whichever row, or else 140.
+spec fn is_tempo_for(tempo: Int, rows: [Str]) -> Bool {
+  (every row in rows {
+    if has_label(row, "tempo") { tempo == written_tempo(row.cut(':').1 else "") }
+  }) and (rows.count(row => has_label(row, "tempo")) > 0 or tempo == 140)
+}
+
 // These rows could be the start of a script.
 spec fn begins_well(rows: [Str]) -> Bool {
   spoken = spoken_in(rows)
   (every row in rows {
     is_skipped(row)
       or has_label(row, "title")
+      or (has_label(row, "tempo") and is_a_tempo(row.cut(':').1 else ""))
       or (is_spoken(row) and is_well_written(words_of(row)))
   })
     and rows.count(row => has_label(row, "title")) <= 1
+    and rows.count(row => has_label(row, "tempo")) <= 1
     and every next in 1..spoken.size {
       not has_cut(spoken[next - 1]) or speaker_of(spoken[next]) != speaker_of(spoken[next - 1])
     }

@@ -73,9 +73,11 @@ pub fn decode(bytes: [u8]) -> Str {
 }
 
 pub fn parse(source: Str) -> Script {
-  // A script is refused just when it breaks a rule, and otherwise its lines are those written.
+  // A script is refused just when it breaks a rule, and otherwise its lines and its tempo are those
+  // written.
   claim succeeds == is_a_script(rows_of(source))
   claim if succeeds { are_lines_for(result.lines, spoken_in(rows_of(source))) }
+  claim if succeeds { is_tempo_for(result.tempo, rows_of(source)) }
 
   (script, open_cut) = read_rows(rows_of(source))
   if open_cut is some(cut) { fail cut.mistake(:nobody_cuts_in) }
@@ -87,6 +89,7 @@ pub fn parse(source: Str) -> Script {
 fn read_rows(rows: [Str]) -> (Script, Place?) {
   claim succeeds == is_a_draft(rows)
   claim if succeeds { are_lines_for(result.0.lines, spoken_in(rows)) }
+  claim if succeeds { is_tempo_for(result.0.tempo, rows) }
   claim if succeeds {
     (result.1 is not none) == (spoken_in(rows).last() is some(last) and has_cut(last))
   }
@@ -98,6 +101,8 @@ fn read_rows(rows: [Str]) -> (Script, Place?) {
     invariant begins_well(rows[..index])
     invariant rows[..index].count(each => has_label(each, "title"))
       == if script.title is none { 0 } else { 1 }
+    invariant rows[..index].count(each => has_label(each, "tempo")) == if has_tempo { 1 } else { 0 }
+    invariant is_tempo_for(script.tempo, rows[..index])
     invariant (open_cut is not none)
       == (spoken_in(rows[..index]).last() is some(last) and has_cut(last))
 
@@ -142,6 +147,9 @@ fn read_rows(rows: [Str]) -> (Script, Place?) {
 const gaps = ascii_set(" \t")
 
 fn read_tempo(words: Str, start: Place) -> Tempo {
+  claim succeeds == is_a_tempo(words)
+  claim if succeeds { result == written_tempo(words) }
+
   if words.trim_chars(gaps).to_u64() is some(number) and Tempo.of(number) is some(tempo) {
     return tempo
   }

@@ -16,6 +16,10 @@ const chime_gain = 0.26
 // The frame at which a tick begins. At most tempos a tick isn't a whole number of frames, so this
 // counts from the start of the duet, and the rounding never adds up.
 fn frame_at(tick: Size, tempo: Tempo) -> Int {
+  // Half a beat is 30 / tempo seconds. No tick is late, or a whole frame early.
+  claim result * tempo <= tick * 30 * 44_100 < (result + 1) * tempo
+  claim if tempo == 140 { result == tick * 9450 }
+
   tick * frames_per_second * 60 / (tempo * ticks_per_beat)
 }
 
@@ -23,6 +27,11 @@ fn frame_at(tick: Size, tempo: Tempo) -> Int {
 pub type TooLong {}
 
 pub fn header(ticks: Size, tempo: Tempo) -> List<u8> {
+  // A duet is refused just when it doesn't fit, and otherwise the header has its true size.
+  spec size = 4 * (ticks * 30 * 44_100 / tempo)
+  claim succeeds == (36 + size < 1 << 32)
+  claim if succeeds { result.le32(40) is some(stated) and stated == size }
+
   other_bytes = 36
   max_frames = (Int(u32.max_value()) - other_bytes) / bytes_per_frame
 
