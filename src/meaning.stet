@@ -169,6 +169,12 @@ spec fn is_tempo_for(tempo: Int, rows: [Str]) -> Bool {
   }) and (rows.count(row => has_label(row, "tempo")) > 0 or tempo == 140)
 }
 
+// Wherever a tempo is put, the spoken lines are the same as without it.
+pub proof fn a_tempo_changes_no_line(before: [Str], row: Str, after: [Str]) {
+  require has_label(row, "tempo")
+  claim spoken_in(before + [row] + after) == spoken_in(before + after)
+}
+
 // These rows could be the start of a script.
 spec fn begins_well(rows: [Str]) -> Bool {
   spoken = spoken_in(rows)

@@ -108,6 +108,11 @@ pub fn schedule(script: Script) -> Parts {
   parts
 }
 
+// The chart and the points are made from these strokes alone.
+pub proof fn a_tempo_moves_no_stroke(script: Script, tempo: notation.Tempo) {
+  claim schedule(Script { ..script, tempo }) == schedule(script)
+}
+
 // When the line that has these strokes calls for its reply.
 pub fn tick_for(cue: Cue, strokes: [Stroke]) -> Size {
   if strokes.get(cue.sign) is some(cued) {
