@@ -27,12 +27,18 @@ file that can't be read, and 3 if the output can't be written.
 ## Writing a script
 
     title: Mud and Suds
+    tempo: 70
     # A comment
     in:  (Missed a) bit~. /Mud~.
     out: Suds~!
 
-A letter takes one beat, and so does the gap between words, at 140 beats a minute. Punctuation is
-shown and takes no time. Spell numbers out. A reply comes in half a beat behind the partner's last
+`tempo:` is in beats a minute. It's a whole number from 40 to 300, in digits alone, and is 140 if you
+leave it out. A script may have one, on any line, and it sets the tempo of the whole duet. duet.wav
+goes at that speed with its usual pitches, and the card's heading gives it. The chart counts beats,
+so it stays the same, and so do `reply`'s suggestions.
+
+A letter takes one beat, and so does the gap between words. Punctuation is shown and takes no time.
+Spell out any number that a cleaner says. A reply comes in half a beat behind the partner's last
 letter, unless a `/` says otherwise.
 
 | Mark | Meaning |
@@ -141,7 +147,11 @@ Proved, for every input:
   are the title, which punctuation is allowed and shown, and the message and place for a mistake.
 - **Timing.** Each cleaner signals just their own letters, in order and one at a time, for their
   marked lengths. A line begins on its cue, or a beat after that cleaner's last one if that's later.
-- **Poses.** No two letters have the same pose, and every letter touches two different spots. A
+- **Tempo.** The tempo that `play` reads is the written one, or else 140. Wherever its line stands,
+  the spoken lines are the same, and no tempo moves a letter to another beat. The time that's worked
+  out for each half beat is less than a sample early, and never late. The WAV header gives the
+  length at that tempo, and is refused just when that doesn't fit.
+ No two letters have the same pose, and every letter touches two different spots. A
   blade lands where its arm points, with left and right swapped between the sides. Only D, N, R and
   U touch the same spots from both.
 - **Panels.** They cover the duet with no gap or overlap, and each has just the letters that are on
@@ -170,10 +180,14 @@ tested:
   widths, and the order of the panels. Examples cover the key, the dialogue, the captions' words and
   each cleaner's half. The arrows are tried for every pair of poses, and the pink for every step.
 - **The sound.** The mix is compared with a model that has one squeak for each blade's stroke and
-  one chime for each meeting. A held letter sounds the same whatever the partner does.
-- **That the two agree.** test/agree.py runs the built program on the exchanges and the alphabet. It
-  reads the letters from the drawn arms, and measures the notes, the chimes and the end of each
-  letter in every half beat of the WAV.
+  one chime for each meeting, at generated tempos. A held letter sounds the same whatever the
+  partner does.
+- **That the two agree.** test/agree.py runs the built program on the exchanges, and on the alphabet
+  at five tempos. It reads the tempo from the heading and the letters from the drawn arms, and
+  measures the notes, the chimes and the end of each letter in every half beat of the WAV.
+- **The rest of the tempo.** Generated scripts print the same chart and suggestions with a tempo as
+  without. With no tempo, or 140, one script's files are checked against digests from before scripts
+  had a tempo.
 - **The rest of `reply`:** finding the places for a `/`, when a reply lands, which letters it can
   reach, what makes one wording rank above another, the word list and what's printed. So it's
   tested, and not proved, that `play` accepts every suggestion and scores it the same, and that no
