@@ -2,6 +2,7 @@
 import ./duet { Panel }
 import ./glass { Side }
 import ./notation { Tempo, ticks_per_beat }
+import ./semaphore { Letter }
 import ./voices
 
 const frames_per_second = 44_100
@@ -64,11 +65,14 @@ pub fn play<E>(panels: [Panel], tempo: Tempo, add: fn([u8]) fails E) {
 
 fn samples(panel: Panel, tick: Size, tempo: Tempo) -> List<u8> {
   meetings = panel.meetings()
+  span = span_of(panel.start, panel.end, tempo)
+  inside_chord = chord_in(panel, :inside, tempo)
+  outside_chord = chord_in(panel, :outside, tempo)
   var bytes = List<u8>()
   for frame in frame_at(tick, tempo)..frame_at(tick + 1, tempo) {
-    inside = squeaks(panel, :inside, frame, tempo)
-    outside = squeaks(panel, :outside, frame, tempo)
-    (age, left) = timing_of(frame, panel.start, panel.end, tempo)
+    inside = squeaks(inside_chord, frame)
+    outside = squeaks(outside_chord, frame)
+    (age, left) = span.timing_of(frame)
     chimes = chime_gain * meetings.sum(spot => voices.chime(spot, age, left))
     bytes.put_le16(quantize(near_gain * inside + far_gain * outside + chimes))
     bytes.put_le16(quantize(far_gain * inside + near_gain * outside + chimes))
@@ -77,16 +81,30 @@ fn samples(panel: Panel, tick: Size, tempo: Tempo) -> List<u8> {
   bytes
 }
 
-fn squeaks(panel: Panel, side: Side, frame: Int, tempo: Tempo) -> F64 {
-  stroke = panel.stroke(side) else return 0.0
-  (age, left) = timing_of(frame, stroke.start, stroke.end, tempo)
-  glass.chord(side, stroke.letter).sum(spot => voices.squeak(side, spot, age, left))
+fn squeaks(chord: Chord?, frame: Int) -> F64 {
+  Chord { side, letter, span } = chord else return 0.0
+  (age, left) = span.timing_of(frame)
+  glass.chord(side, letter).sum(spot => voices.squeak(side, spot, age, left))
 }
 
-// The seconds since the tick `start`, and until the tick `end`.
-fn timing_of(frame: Int, start: Size, end: Size, tempo: Tempo) -> (F64, F64) {
+data Chord { side: Side, letter: Letter, span: Span }
+
+fn chord_in(panel: Panel, side: Side, tempo: Tempo) -> Chord? {
+  stroke = try panel.stroke(side)
+  Chord { side, letter: stroke.letter, span: span_of(stroke.start, stroke.end, tempo) }
+}
+
+// The frames from `start` to just before `end`.
+data Span { start: Int, end: Int }
+
+fn span_of(start_tick: Size, end_tick: Size, tempo: Tempo) -> Span {
+  Span { start: frame_at(start_tick, tempo), end: frame_at(end_tick, tempo) }
+}
+
+// The seconds since its start, and until its end.
+fn Span.timing_of(self, frame: Int) -> (F64, F64) {
   second = F64(frames_per_second)
-  (F64(frame - frame_at(start, tempo)) / second, F64(frame_at(end, tempo) - frame) / second)
+  (F64(frame - @start) / second, F64(@end - frame) / second)
 }
 
 fn quantize(sample: F64) -> u16 {
