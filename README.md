@@ -143,15 +143,17 @@ Proved, for every input:
 - **Scripts.** A script is accepted just when it keeps the notation's rules. Its lines then have
   their written speakers and letters, with the lengths, pauses and cues that the marks give.
   src/meaning.stet states those rules. A `/` changes no letter, length or pause of its own line.
-  No line has a CR or an LF inside it. The rest of splitting the file into lines is only tested. So
-  are the title, which punctuation is allowed and shown, and the message and place for a mistake.
+  No line has a CR or an LF inside it. The rest of reading the file as UTF-8 and splitting it into
+  lines is only tested. So are the title, which punctuation is allowed and shown, and the message
+  and place for a mistake.
 - **Timing.** Each cleaner signals just their own letters, in order and one at a time, for their
   marked lengths. A line begins on its cue, or a beat after that cleaner's last one if that's later.
 - **Tempo.** The tempo that `play` reads is the written one, or else 140. Wherever its line stands,
   the spoken lines are the same, and no tempo moves a letter to another beat. The time that's worked
-  out for each half beat is less than a sample early, and never late. The WAV header gives the
-  length at that tempo, and is refused just when that doesn't fit.
- No two letters have the same pose, and every letter touches two different spots. A
+  out for each half beat is less than a sample early, and never late. The WAV header counts the right
+  number of samples for the tempo, and a duet is called too long just when they wouldn't fit in a WAV
+  file. That duet.wav then holds those samples, and plays at that speed, is only tested.
+- **Poses.** No two letters have the same pose, and every letter touches two different spots. A
   blade lands where its arm points, with left and right swapped between the sides. Only D, N, R and
   U touch the same spots from both.
 - **Panels.** They cover the duet with no gap or overlap, and each has just the letters that are on
@@ -166,11 +168,13 @@ Proved, for every input:
   script's own file. That doesn't cover a script that comes through a pipe, or a file that another
   program moves in the meantime.
 - **Replies.** `reply` changes no file. It accepts just the scripts that `play` does, and those whose
-  only fault is that nobody cuts in at the last line's `/`. Given the letters' times, a try's four
-  numbers equal the same count over pairs of letters as the final totals. Of the places that were
-  found for a `/`, each wording of an entry gets the best that chimes, and the earliest in a tie.
-  Those tries are then put in order of rank, and before `--top` cuts the list, one is only left out
-  for a try with its letters that ranks at least as high.
+  only fault is that nobody cuts in at the last line's `/`. Three steps of its search are proved, and
+  the rest is only tested:
+  - Given the letters' times, a try's wins, gives, chimes and mirrors are counted as `play` would.
+  - Of the places that were found for a `/`, a reply gets the best that chimes, and the earliest in a
+    tie.
+  - The replies are listed in order of rank. Until `--top` cuts the list, one is only left out for
+    another that spells the same letters and ranks at least as high.
 
 The proofs stop at those values, and say nothing of a run that panics or runs out of memory. Only
 tested:
@@ -189,7 +193,7 @@ tested:
   without. With no tempo, or 140, one script's files are checked against digests from before scripts
   had a tempo.
 - **The rest of `reply`:** finding the places for a `/`, when a reply lands, which letters it can
-  reach, what makes one wording rank above another, the word list and what's printed. So it's
+  reach, what makes one reply rank above another, the word list and what's printed. So it's
   tested, and not proved, that `play` accepts every suggestion and scores it the same, and that no
   better try is missed. The suggestions for generated scripts are compared with a model that writes
   out and plays every try. test/reply.py times 100,000 words against a 40-letter line, after 1,000
