@@ -127,6 +127,32 @@ test "a lone CR ends a title or a comment" with scenarios {
   )
 }
 
+const line_break_message =
+  "this unusual line break could hide a line in a comment or a title. Use an ordinary one"
+
+test "an unusual line break in a comment or a title is refused with its place" with scenarios {
+  (script, place) = each(
+    ("# note\u{c}in: mud\nout: suds\n", "1:7"),
+    ("out: oh\r\ntitle: Café\u{2028}in: mud\u{2028}out: suds\n", "2:12"),
+    ("in: mud\n  # your turn\u{85}\n", "2:14"),
+    ("\u{c}\nin: hi\n#\u{b}out: oh\u{2029}in: no\n", "3:2"),
+  )
+
+  with_tool(() => {
+    scenarios.write_file("talk.glass", script)
+    expect run_command(each("play talk.glass", "play talk.glass -o take", "reply talk.glass"))
+      == CommandResult { exit_code: 1, stderr: "glass: talk.glass:{place}: {line_break_message}\n" }
+    expect saved_in("take") == (none, none)
+  })
+}
+
+test "a form feed on a blank line, or before a comment, is still just a space" with scenarios {
+  script = "\u{c}\n\u{c}# page two\ntitle: Mud # in: suds\n{good_script}"
+  with_tool(() => {
+    expect run_command("play -", input: script) == run_command("play good")
+  })
+}
+
 const slow_mud = "title: Slow Mud\ntempo: 70\nin:  /Mud~.\nout: Suds~!\n"
 
 test "the chart counts beats, whatever the tempo" with scenarios {
@@ -542,6 +568,13 @@ test "reply keeps to a written slash, and says what it skipped" with scenarios {
 
       """,
     stderr: "glass: skipped 2 entries with a / or a mistake, the first at words.txt:4\n",
+  }
+}
+
+test "reply counts a comment with an unusual line break among what it skipped" with scenarios {
+  expect run_reply("in: mud\n", "tea\n# nice ones\u{2028}suds\n") == CommandResult {
+    stdout: "# 1. Wins 2, gives 0, chimes 3, mirrors 0.\nin: m/ud\nout: (tea)\n",
+    stderr: "glass: skipped 1 entry with a / or a mistake, the first at words.txt:2\n",
   }
 }
 
