@@ -30,7 +30,7 @@ pub fn Draft.last_line(self) -> read Line { @script.lines[@script.lines.size - 1
 
 // The last line's own /, or else every place where one could go, from left to right.
 pub fn Draft.openings(self) -> List<Opening> {
-  words = after_label(@rows[@last_spoken])
+  words = chars_after(@rows[@last_spoken], ':')
   if words.has('/') { return [Opening { cue: @last_line().cue, slash_at: none }] }
 
   openings_in(words) catch _ { panic("the line has been read once already") }
@@ -59,7 +59,7 @@ fn LineReader.cue_before(self, next: Char) -> Cue? {
 pub fn Draft.cued_row(self, opening: Opening) -> Text {
   row = @rows[@last_spoken]
   slash_at = opening.slash_at else return row
-  var words = after_label(row)
+  var words = chars_after(row, ':')
   words.insert(slash_at, '/')
   "{row.cut(':').0}:{Text.from_chars(words)}"
 }

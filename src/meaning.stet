@@ -140,10 +140,10 @@ spec fn speaker_of(row: Str) -> Side {
   if has_label(row, "in") { :inside } else { :outside }
 }
 
-spec fn words_of(row: Str) -> [Char] { after_label(row) }
+spec fn words_of(row: Str) -> [Char] { chars_after(row, ':') }
 
 // This is ordinary code, since only that can make a list of characters.
-fn after_label(row: Str) -> List<Char> { (row.cut(':').1 else "").char_list() }
+fn chars_after(row: Str, mark: Ascii) -> List<Char> { (row.cut(mark).1 else "").char_list() }
 
 spec fn are_lines_for(lines: [Line], spoken: [Str]) -> Bool {
   lines.size == spoken.size and every number, line in lines {
@@ -175,12 +175,19 @@ pub proof fn a_tempo_changes_no_line(before: [Str], row: Str, after: [Str]) {
   claim spoken_in(before + [row] + after) == spoken_in(before + after)
 }
 
+// Whether an editor might show a new line somewhere after the row's first `mark`.
+spec fn breaks_after(row: Str, mark: Ascii) -> Bool {
+  any char in chars_after(row, mark) {
+    char is '\u{b}' | '\u{c}' | '\u{85}' | '\u{2028}' | '\u{2029}'
+  }
+}
+
 // These rows could be the start of a script.
 spec fn begins_well(rows: [Str]) -> Bool {
   spoken = spoken_in(rows)
   (every row in rows {
-    is_skipped(row)
-      or has_label(row, "title")
+    (is_skipped(row) and not breaks_after(row, '#'))
+      or (has_label(row, "title") and not breaks_after(row, ':'))
       or (has_label(row, "tempo") and is_a_tempo(row.cut(':').1 else ""))
       or (is_spoken(row) and is_well_written(words_of(row)))
   })

@@ -169,6 +169,33 @@ test "however lines end, each is read and counted once" (rows: List<(Row, Ending
     and found == Mistake { line, column: 1, problem: :not_utf8 }
 }
 
+// All that Unicode counts as the end of a line.
+const line_breaks: List<Text> = [
+  "\n",
+  "\r\n",
+  "\r",
+  "\u{b}",
+  "\u{c}",
+  "\u{85}",
+  "\u{2028}",
+  "\u{2029}",
+]
+
+test "each line that an editor could show is signalled, or the script is refused" {
+  shown = ["", "#", " # so: é", "title:", "Title: #1 é", "tempo: 70", "in: um", "out: us"]
+  for first in shown {
+    for second in shown {
+      rows = [first, second, "out: oh", "in: hi"]
+      for one in line_breaks {
+        for other in line_breaks {
+          script = parse("{rows[0]}{one}{rows[1]}{other}{rows[2]}\n{rows[3]}") catch _ { continue }
+          expect script.lines == parse(rows.filter(has_speaker).join("\n")).lines
+        }
+      }
+    }
+  }
+}
+
 test "the punctuation is what NOTES.md lists, and the letters are A to Z" {
   chars = List.filled_by(0x2200, code => Char.of(u32(code)) else panic("it's below the surrogates"))
   expect Text.from_chars(chars.filter(is_punctuation)) == "!\"',-.:;?–—‘’“”…"

@@ -10,6 +10,13 @@ test "an entry with a slash or a mistake is skipped, and its line is noted" {
     == WordList { entries: ["tea", "us"], skipped: [4, 6] }
 }
 
+test "an entry that an editor could show on its own line is read, or counted as skipped" {
+  before = each("", "#", " # nice ones", "tea")
+  line_break = each("\n", "\r\n", "\r", "\u{b}", "\u{c}", "\u{85}", "\u{2028}", "\u{2029}")
+  list = read("us\n{before}{line_break}suds\n")
+  expect list.entries.has("suds") or list.skipped == [2]
+}
+
 test "a byte that isn't UTF-8 spoils only its own entry" {
   stray = [u8(each(0x80..=0xff))]
   expect read(concat(["#", stray, "\ncaf", stray, "\rtea\n", stray, "\nus"]))
