@@ -24,7 +24,8 @@ None.
 14. `reply` changes no file.
 15. A script's tempo never changes its chart, or what `reply` suggests for it.
 16. A script with no `tempo:` line, or with `tempo: 140`, saves the same sound and picture as its
-    lines did before scripts had a tempo, byte for byte.
+    lines did before scripts had a tempo, byte for byte. The exception is a script that's refused for
+    an unusual line break.
 
 ## Other rules
 - D, N, R and U keep their chord from both sides, since they're their own mirror images. Only the

@@ -37,6 +37,10 @@ leave it out. A script may have one, on any line, and it sets the tempo of the w
 goes at that speed with its usual pitches, and the card's heading gives it. The chart counts beats,
 so it stays the same, and so do `reply`'s suggestions.
 
+A line ends in LF, CR LF or CR. A form feed, a vertical tab, U+0085, U+2028 and U+2029 don't end one,
+though some editors show them as line breaks. So that no line can hide behind one, any of these five
+after a comment's `#` or a title's colon is a mistake, even at the line's end.
+
 A letter takes one beat, and so does the gap between words. Punctuation is shown and takes no time.
 Spell out any number that a cleaner says. A reply comes in half a beat behind the partner's last
 letter, unless a `/` says otherwise.
@@ -128,8 +132,9 @@ That rally ends there, since the last reply is over before the inside cleaner ha
 
 - **The words** come from [a built-in list](src/sweet_talk.txt), or from `--words FILE`, which has a
   word or phrase on each line. Spaces around one, blank lines and `#` comments are ignored. An entry
-  that has a `/`, or that a script would refuse, is skipped, and standard error says how many were.
-  A list with no usable entry is refused. Either file may be `-`, but not both.
+  that has a `/`, or that a script would refuse, is skipped, and so is a comment with an unusual line
+  break after its `#`. Standard error says how many were. A list with no usable entry is refused.
+  Either file may be `-`, but not both.
 - **The tries.** Each entry is tried as written and, if it has no brackets, hurried as a whole. It
   cuts in before each letter of the last line, and each `~` that holds one. If you put a `/` in that
   line, that's the only cue. A try with no chime is dropped.
@@ -143,9 +148,10 @@ Proved, for every input:
 - **Scripts.** A script is accepted just when it keeps the notation's rules. Its lines then have
   their written speakers and letters, with the lengths, pauses and cues that the marks give.
   src/meaning.stet states those rules. A `/` changes no letter, length or pause of its own line.
-  No line has a CR or an LF inside it. The rest of reading the file as UTF-8 and splitting it into
-  lines is only tested. So are the title, which punctuation is allowed and shown, and the message
-  and place for a mistake.
+  No line has a CR or an LF inside it, and a script with an unusual line break in a comment or a
+  title is refused. The rest of reading the file as UTF-8 and splitting it into lines is only tested.
+  So are the title's words, which punctuation is allowed and shown, and the message and place for a
+  mistake.
 - **Timing.** Each cleaner signals just their own letters, in order and one at a time, for their
   marked lengths. A line begins on its cue, or a beat after that cleaner's last one if that's later.
 - **Tempo.** The tempo that `play` reads is the written one, or else 140. Wherever its line stands,

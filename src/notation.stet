@@ -36,6 +36,7 @@ type Length = Size where it > 0
 pub table Problem | message: Str {
   not_utf8        | "the script isn't UTF-8 text"
   no_speaker      | "a line has to begin with in:, out:, title:, tempo: or #"
+  line_break      | "this unusual line break could hide a line in a comment or a title. Use an ordinary one"
   second_title    | "the script already has a title"
   second_tempo    | "the script already has a tempo"
   bad_tempo       | "the tempo has to be a whole number from 40 to 300, in digits alone"
@@ -108,8 +109,12 @@ fn read_rows(rows: [Str]) -> (Script, Place?) {
 
     proof no_later_row_mends_a_mistake(rows, index + 1)
 
-    if is_ignored(row) { continue }
     start = Place { line: index + 1, column: 1 }
+    if is_ignored(row) {
+      refuse_line_break(row, '#', start)
+      continue
+    }
+
     (label, some(words)) = row.cut(':') else fail start.mistake(:no_speaker)
     words_column = label.char_count() + 2
 
@@ -118,6 +123,7 @@ fn read_rows(rows: [Str]) -> (Script, Place?) {
       "out" => :outside
       "title" => {
         if script.title is not none { fail start.mistake(:second_title) }
+        refuse_line_break(row, ':', start)
         script.title = words.trim()
         continue
       }
@@ -158,6 +164,25 @@ fn read_tempo(words: Str, start: Place) -> Tempo {
 }
 
 pub fn is_ignored(row: Str) -> Bool { row.is_blank() or row.trim().starts_with("#") }
+
+// These don't end a line, though some editors show them as if they did.
+fn is_unusual_break(char: Char) -> Bool {
+  char is '\u{b}' | '\u{c}' | '\u{85}' | '\u{2028}' | '\u{2029}'
+}
+
+// The column of the first unusual line break after the row's first `mark`.
+pub fn line_break_after(row: Str, mark: Ascii) -> Int? {
+  claim (result is not none) == breaks_after(row, mark)
+
+  offset = try chars_after(row, mark).find_where(is_unusual_break)
+  row.cut(mark).0.char_count() + 2 + offset
+}
+
+fn refuse_line_break(row: Str, mark: Ascii, start: Place) {
+  if line_break_after(row, mark) is some(column) {
+    fail Place { ..start, column }.mistake(:line_break)
+  }
+}
 
 // A line ends in LF, CR LF or a lone CR.
 pub fn rows_of(source: Str) -> List<Str> {

@@ -196,6 +196,13 @@ test "each line that an editor could show is signalled, or the script is refused
   }
 }
 
+test "the first unusual line break in a comment or a title is refused at its own place" {
+  before = each("#", "\u{c} # é: #", "title:", "\u{c}Title\u{c}: é: #")
+  source = "\u{c}\u{2028}\n{before}{line_breaks[each(3..8)]}{each("", "in: a\u{c}")}\nin: hi"
+  expect parse(source) fails found
+    and found == Mistake { line: 2, column: before.char_count() + 1, problem: :line_break }
+}
+
 test "the punctuation is what NOTES.md lists, and the letters are A to Z" {
   chars = List.filled_by(0x2200, code => Char.of(u32(code)) else panic("it's below the surrogates"))
   expect Text.from_chars(chars.filter(is_punctuation)) == "!\"',-.:;?–—‘’“”…"

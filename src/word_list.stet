@@ -11,7 +11,8 @@ pub fn read(bytes: [u8]) -> WordList {
   source = bytes.utf8_lossy()
   var list = WordList {}
   for index, row in notation.rows_of(source) {
-    if notation.is_ignored(row) { continue }
+    // A comment that could hide an entry is left to be skipped, since # has no sign.
+    if notation.is_ignored(row) and notation.line_break_after(row, '#') is none { continue }
     entry = row.trim()
     if is_usable(entry) { list.entries.push(entry) } else { list.skipped.push(index + 1) }
   }
