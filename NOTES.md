@@ -13,7 +13,8 @@ None.
 5. Picture and sound agree beat for beat: what a panel shows is what's heard while it lasts.
 6. The figures only ever get pinker.
 7. A script with a mistake is refused with its place, and no file is touched. The script that you
-   name, or redirect with `<`, is never overwritten.
+   name, or redirect with `<`, is never overwritten, and saving never changes a file outside the
+   output folder.
 8. A `/` never changes the letters, lengths or pauses of its own line.
 9. However a run ends, it never leaves one script's duet beside another's score.
 10. If a run that saves exits with 0, duet.wav holds the sound and score.svg the picture.
@@ -63,6 +64,7 @@ None.
   is replaced, and the new score is put beside it. So a run that fails or is stopped may leave a
   duet with no score, but never part of a file. One that's stopped may also leave hidden files that
   end in `.saving~`, which the next save there removes.
+- A script may be reached through any link, even one that leads out of the output folder.
 - An output that's a link is saved where it leads, which has to be in the folder. If duet.wav and
   score.svg lead to one file, even a missing one, the run is refused with exit code 3.
 - Runs that save in the same folder take turns, and the last one leaves both files. A run waits for

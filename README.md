@@ -210,6 +210,8 @@ tested:
 - **The saved files.** A duet that's too long for a WAV file changes nothing. Two runs in one folder
   leave a duet and a score that match. A crash or a failing disk leaves each file whole or absent.
   It may leave a duet with no score, but never with another script's, and the old pair stays until
-  the new sound is finished. Outputs that are links to one file are refused.
+  the new sound is finished. Outputs that are links to one file are refused. test/links.py saves
+  with linked scripts, folders and outputs, and checks that nothing else changes.
 
-Checked as it runs: every sample is checked against clipping as it's made.
+Checked as it runs: every sample is checked against clipping as it's made, and the limits in
+package.stet refuse any write outside the output folder.
