@@ -448,6 +448,18 @@ test "a score that's a link is saved where it leads" with scenarios {
   })
 }
 
+test "a linked output is saved in a folder whose name ends in a dot" with scenarios {
+  name = each("score.svg", "duet.wav")
+  with_tool(() => {
+    scenarios.write_file("m/notes", "")
+    make_link("card.svg", at: system.any_path("m/{name}"))
+    expect run_command("play - -o {each("m/.", "m/./.")}", input: "in: hi\n")
+      == run_command("play - -o expected", input: "in: hi\n")
+    expect saved_in("m") == saved_in("expected")
+    expect contents("m/card.svg") == scenarios.read_file_bytes("expected/{name}")
+  })
+}
+
 test "a score that's a link to the duet is refused" with scenarios {
   with_tool(() => {
     scenarios.write_file("take/duet.wav", "the last duet")
