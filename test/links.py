@@ -32,6 +32,7 @@ SCRIPTS = [
     "../shortcut/scripts/a.glass",
 ]
 FOLDERS = [".", "../work", "../shortcut", "{top}/work"]
+ENDINGS = ["/", "/.", "/./", "/./.", "//.", "/cards/..", "/./cards/../."]
 TARGETS = ["new", "cards/old", "own.glass", "linked.glass", "../lib/new", "scripts/notes"]
 
 
@@ -84,3 +85,5 @@ PAIR = {output: Path("plain", output).read_bytes() for output in ["duet.wav", "s
 output_links = [{}] + [{f"work/{output}": target} for output in PAIR for target in TARGETS]
 for case in itertools.product(SCRIPTS, FOLDERS, output_links):
     check(*case)
+for folder, ending, output_link in itertools.product(FOLDERS, ENDINGS, output_links):
+    check("linked.glass", folder + ending, output_link)
