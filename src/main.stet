@@ -73,7 +73,7 @@ fn read_script(file: cli.FileOrDash) -> notation.Script {
   notation.parse(notation.decode(bytes)) catch e { fail refusal(file, e) }
 }
 
-fn play(file: cli.FileOrDash, out: Path?) {
+fn play(file: cli.FileOrDash, out: cli.File?) {
   // Nothing is saved until the script has been accepted, and `save` is told which file it was.
   claim before save(_, _, _, script_path) {
     notation.parse returned _ and script_path == (file.path() else standard_input)
@@ -89,7 +89,7 @@ fn play(file: cli.FileOrDash, out: Path?) {
   print(chart.draw(panels))
 }
 
-fn save(script: notation.Script, panels: [duet.Panel], folder: Path, script_path: Path) {
+fn save(script: notation.Script, panels: [duet.Panel], folder: cli.File, script_path: Path) {
   // A file is only ever replaced whole or removed, and never if it's the script.
   claim never uses files except [
     files.read,
@@ -105,11 +105,11 @@ fn save(script: notation.Script, panels: [duet.Panel], folder: Path, script_path
 
   // Runs take turns in a folder, so that its duet and its score come from the same one.
   claim before save_by_writer(_, _, _) {
-    any io.lock(locked, _, is_shared) returned _ { locked == folder and not is_shared }
+    any io.lock(locked, _, is_shared) returned _ { locked == folder.path() and not is_shared }
   }
 
   claim before io.remove(_, _) {
-    any io.lock(locked, _, is_shared) returned _ { locked == folder and not is_shared }
+    any io.lock(locked, _, is_shared) returned _ { locked == folder.path() and not is_shared }
   }
 
   // A duet that's too long touches nothing.
@@ -117,8 +117,10 @@ fn save(script: notation.Script, panels: [duet.Panel], folder: Path, script_path
   claim before io.lock(_, _, _) { io.make_folders returned _ }
   claim before save_by_writer(_, _, _) { sound.header returned _ }
 
-  wav = destination("{folder}/duet.wav")
-  svg = destination("{folder}/score.svg")
+  // These begin with the Setting, since a Path that ends in /. would mark the name after it as
+  // data, and a link with such a name can't be resolved.
+  wav = destination("{folder.setting()}/duet.wav")
+  svg = destination("{folder.setting()}/score.svg")
   if io.is_same_file(script_path, wav) or io.is_same_file(script_path, svg) {
     fail Failure.mistake("saving in that folder would overwrite the script")
   }
@@ -127,8 +129,8 @@ fn save(script: notation.Script, panels: [duet.Panel], folder: Path, script_path
     fail Failure.mistake("the duet is too long for a WAV file, which holds 6 hours and 45 minutes")
   }
 
-  io.make_folders(folder)
-  _lock = io.lock(folder)
+  io.make_folders(folder.path())
+  _lock = io.lock(folder.path())
   if io.is_same_file(wav, svg) { fail Failure.cannot_write(one_file_for_both) }
 
   // Each file takes its place as its block ends, so the duet goes first and the score last. The old
@@ -208,7 +210,7 @@ fn read_entries(words: cli.FileOrDash?) -> List<Text> {
 
 fn run(command: Command) {
   match command {
-    :play(script, options) => play(script, options.out?.path())
+    :play(script, options) => play(script, options.out)
     :mirror(words) => mirror(words)
     :reply(script, options) => suggest(script, options)
   }
