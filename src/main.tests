@@ -606,6 +606,30 @@ test "reply allows for the rest after a cleaner's own line" with scenarios {
   }
 }
 
+test "reply lands where the replier comes free, or on its cue if that's later" with scenarios {
+  script = "in: /you missed a bit\nout: nice ladder, nice mud~\n"
+  expect run_reply(script, "suds\ntea\nus\nside\n") == CommandResult {
+    stdout: """
+      # 1. Wins 6, gives 0, chimes 6, mirrors 3.
+      out: nice ladder, nice /mud~
+      in: suds
+
+      # 2. Wins 6, gives 0, chimes 6, mirrors 2.
+      out: nice ladder, nice /mud~
+      in: side
+
+      # 3. Wins 3, gives 0, chimes 3, mirrors 0.
+      out: nice ladder, nice mu/d~
+      in: (tea)
+
+      # 4. Wins 2, gives 0, chimes 2, mirrors 1.
+      out: /nice ladder, nice mud~
+      in: us
+
+      """,
+  }
+}
+
 test "reply can rank by mirrors first" with scenarios {
   outcome = run_reply("in: Nice ladder.\n", "every tuesday\nexecuted\nadded\n", "--mirrors")
   expect outcome == CommandResult {

@@ -48,6 +48,33 @@ for hold in ["", "~~"]:
 
 assert os.listdir() == ["words.txt"]
 
+
+def timed(script, *options):
+    """What `reply` prints, and its processor time, which other scripts hardly disturb."""
+    before = os.times()
+    listing = run("reply", "-", *options, script=script)
+    return listing, os.times().children_user - before.children_user
+
+
+def expect_no_slower_when_busy(own_line, last_line, *options):
+    _, free = timed(f"in: {own_line}\nout: {last_line}\n", *options)
+    listing, busy = timed(f"in: /{own_line}\nout: {last_line}\n", *options)
+    assert busy < 2 * free + 0.5, (own_line[:20], len(own_line), last_line[:20], free, busy)
+    return listing
+
+
+listing = expect_no_slower_when_busy("you missed a bit " * 800, "nice ladder " * 1000)
+assert listing == "No reply chimes.\n", listing
+
+with open("digits.txt", "w") as words:
+    spelling = str.maketrans(string.digits, "etaoinshrd")
+    words.writelines(f"{number:05}\n".translate(spelling) for number in range(100_000))
+
+listing = expect_no_slower_when_busy(
+    "you missed a bit " * 80, "nice ladder " * 100, "--words", "digits.txt"
+)
+assert listing == "No reply chimes.\n", listing
+
 # Output that can't be written exits with 3.
 if os.path.exists("/dev/full"):
     with open("/dev/full", "w") as full:
