@@ -63,6 +63,13 @@ def expect_no_slower_when_busy(own_line, last_line, *options):
     return listing
 
 
+# Each of these last lines takes 6,000 beats. The replier comes free at any point in it, or after it.
+last_lines = [word(6000), f"({word(12_000)})", "".join(word(1) + "~" * 59 for _ in range(100))]
+for last_line in last_lines:
+    for busy_beats in [1500, 5990, 9000]:
+        expect_no_slower_when_busy(word(busy_beats), "/" + last_line, "--words", "words.txt")
+        expect_no_slower_when_busy(word(busy_beats), last_line)
+
 listing = expect_no_slower_when_busy("you missed a bit " * 800, "nice ladder " * 1000)
 assert listing == "No reply chimes.\n", listing
 
