@@ -176,7 +176,8 @@ Proved, for every input:
 - **Replies.** `reply` changes no file. It accepts just the scripts that `play` does, and those whose
   only fault is that nobody cuts in at the last line's `/`. Three steps of its search are proved, and
   the rest is only tested:
-  - Given the letters' times, a try's wins, gives, chimes and mirrors are counted as `play` would.
+  - Given the letters' times, a try's wins, gives, chimes and mirrors against the whole last line are
+    counted as `play` would.
   - Of the places that were found for a `/`, a reply gets the best that chimes, and the earliest in a
     tie.
   - The replies are listed in order of rank. Until `--top` cuts the list, one is only left out for
@@ -198,12 +199,13 @@ tested:
 - **The rest of the tempo.** Generated scripts print the same chart and suggestions with a tempo as
   without. With no tempo, or 140, one script's files are checked against digests from before scripts
   had a tempo.
-- **The rest of `reply`:** finding the places for a `/`, when a reply lands, which letters it can
-  reach, what makes one reply rank above another, the word list and what's printed. So it's
+- **The rest of `reply`:** finding the places for a `/`, when a reply lands, that it can only meet
+  the last line, what makes one reply rank above another, the word list and what's printed. So it's
   tested, and not proved, that `play` accepts every suggestion and scores it the same, and that no
   better try is missed. The suggestions for generated scripts are compared with a model that writes
   out and plays every try. test/reply.py times 100,000 words against a 40-letter line, after 1,000
-  earlier lines.
+  earlier lines. With lines of thousands of letters, it checks that a replier who's still signalling
+  takes about as long as one who's free.
 - The chart, the wording of the verdict, and the `mirror` command.
 - That the figures turn pink gradually, and not all at once.
 - That the command passes each step's result to the next.

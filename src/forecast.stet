@@ -77,6 +77,24 @@ pub fn forecast(partner: [Stroke], reply: [Stroke], delay: Size) -> Gain {
   gain
 }
 
+// So a forecast can begin at the first stroke that the reply isn't too late for.
+pub proof fn nothing_from_missed_strokes(
+  partner: [Stroke],
+  missed: Int,
+  reply: [Stroke],
+  delay: Size,
+) {
+  require in_order(partner), in_order(reply)
+  require 0 <= missed <= partner.size and every stroke in partner[..missed] { stroke.end <= delay }
+  claim due(partner[missed..], reply, delay) == due(partner, reply, delay)
+
+  if missed > 0 {
+    nothing_from_missed_strokes(partner, missed - 1, reply, delay)
+    set_aside_first_to_end(partner[missed - 1..], reply, delay)
+    set_aside_first_to_end(partner[missed..], reply, delay)
+  }
+}
+
 // Whether the whole reply comes after this stroke has landed, and before it lifts.
 pub fn fits_inside(held: Stroke, reply: [Stroke], delay: Size) -> Bool {
   held.start < delay and (reply.last()?.end else 0) + delay <= held.end

@@ -16,12 +16,17 @@ pub data Suggestion {
   gain: Gain,
 }
 
-// The tick at which a reply would begin, if it cut in at this opening.
-data Landing { opening: Opening, start: Size }
+// The tick at which a reply would begin, if it cut in at this opening, and how many of the line's
+// strokes are over by then. For a replier who's still signalling, that may be far past the cue.
+data Landing { opening: Opening, start: Size, missed: Size }
 
 // All that a reply can meet is the last line, since the partner's earlier ones are over by then.
 type Target { strokes: List<Stroke>, landings: List<Landing> }
   claim duet.in_order(@strokes)
+  claim every landing in @landings {
+    landing.missed <= @strokes.size
+      and every stroke in @strokes[..landing.missed] { stroke.end <= landing.start }
+  }
 
 // The best try for each spelling, with the best of all first.
 pub fn suggest(draft: Draft, entries: [Text], aim: Aim) -> List<Suggestion> {
@@ -89,9 +94,9 @@ fn target_in(draft: Draft) -> Target {
   line = draft.last_line()
   parts = timing.schedule(draft.script)
   strokes = parts.of(line.side).strokes.last_items(line.signs.size)
-  landings = draft.openings().map(opening => Landing {
-    opening,
-    start: parts.of(line.side.other()).next_start(timing.tick_for(opening.cue, strokes)),
+  landings = draft.openings().map(opening => {
+    start = parts.of(line.side.other()).next_start(timing.tick_for(opening.cue, strokes))
+    Landing { opening, start, missed: strokes.partition_point(stroke => stroke.end <= start) }
   })
 
   Target { strokes, landings }
@@ -106,22 +111,28 @@ fn best_try(target: Target, words: Str, number: Size, aim: Aim) -> Suggestion? {
 
 spec fn Target.due(self, at: Int, reply: Part) -> ExactGain {
   landing = @landings.get(at) else return duet.due([], [], 0)
-  duet.due(@strokes[min(landing.opening.cue.sign, @strokes.size)..], reply.strokes, landing.start)
+  duet.due(@strokes, reply.strokes, landing.start)
 }
 
-// Whether the reply fits inside one held letter, both here and at the landing before.
-fn Target.is_deep_in_hold(self, at: Size, reply: Part) -> Bool {
+// Whether the reply begins at the same tick, or fits inside one held letter, both here and at the
+// landing before.
+fn Target.repeats_last_landing(self, at: Size, reply: Part) -> Bool {
   claim if result { at > 0 and @due(at, reply) == @due(at - 1, reply) }
 
   before = @landings.get(at - 1) else return false
   landing = @landings[at]
-  cued = landing.opening.cue.sign
-  is_deep = before.opening.cue.sign == cued
-    and duet.fits_inside(@strokes[cued], reply.strokes, landing.start)
-    and duet.fits_inside(@strokes[cued], reply.strokes, before.start)
+  if before.start == landing.start { return true }
+
+  ahead = @strokes[landing.missed..]
+  is_deep = before.missed == landing.missed
+    and ahead.first() is some(held)
+    and duet.fits_inside(held, reply.strokes, landing.start)
+    and duet.fits_inside(held, reply.strokes, before.start)
   if not is_deep { return false }
 
-  proof duet.no_change_in_a_hold(@strokes[cued..], reply.strokes, before.start, landing.start)
+  proof duet.nothing_from_missed_strokes(@strokes, landing.missed, reply.strokes, before.start)
+  proof duet.nothing_from_missed_strokes(@strokes, landing.missed, reply.strokes, landing.start)
+  proof duet.no_change_in_a_hold(ahead, reply.strokes, before.start, landing.start)
   true
 }
 
@@ -143,8 +154,11 @@ fn best_landing(target: Target, reply: Part, aim: Aim) -> (Size, Gain)? {
 
     invariant every other in 0..at { is_settled(best, other, target.due(other, reply), aim) }
 
-    if target.is_deep_in_hold(at, reply) { continue }
-    gain = duet.forecast(target.strokes[landing.opening.cue.sign..], reply.strokes, landing.start)
+    if target.repeats_last_landing(at, reply) { continue }
+    proof duet.nothing_from_missed_strokes(
+      target.strokes, landing.missed, reply.strokes, landing.start,
+    )
+    gain = duet.forecast(target.strokes[landing.missed..], reply.strokes, landing.start)
     if gain.chimes == 0 { continue }
     if best is some((_, rival)) and rank_of(rival, aim) <= rank_of(gain, aim) { continue }
     best = (at, gain)
