@@ -1,4 +1,6 @@
 import ./banter { Turn, panels_of }
+import ./onlooker
+import ./svg { Element }
 
 test "the figures only get pinker, and end fully pink" (turns: List<Turn>) {
   blushes = from_panels(panels_of(banter.script_of(turns))).map(cartoon => cartoon.blush)
@@ -18,6 +20,17 @@ test "a panel shows its number, its beats, its stars and the points" {
   }
 
   expect drawing.count("class=\"chime\"") == 4
+}
+
+fn read_back(cartoon: Cartoon, script: Script) -> Element {
+  svg.read("<g>{cartoon.draw(script).xml()}</g>")
+}
+
+test "a four-digit tally stands apart from the banner" {
+  source = "in: /{"u".repeat(600)}\nout: {"u".repeat(600)}"
+  panel = read_back(from_panels(panels_of(source))[1199], notation.parse(source))
+  expect panel.one("point").text == "OUTSIDE +2" and panel.one("tally").text == "1198 : 1200"
+  expect onlooker.edges(panel.named("rect")[0]).1 < onlooker.edges(panel.one("tally")).0
 }
 
 test "a caption is the current word, or as much of it as fits" {

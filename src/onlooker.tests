@@ -110,13 +110,14 @@ pub fn moves(before: [Direction], after: [Direction]) -> List<List<Direction>> {
 
 // The characters of each width in Liberation Sans Bold, which stands in for the card's fonts. These
 // are from the font's file, whose em is 2,048.
-const widths: List<(Text, Int)> = [
+const bold_widths: List<(Text, Int)> = [
   ("'", 487),
-  ("I,.‘’", 569),
+  ("I,.‘’ ", 569),
   ("!-:;", 682),
   ("\"", 971),
   ("“”", 1024),
-  ("J–", 1139),
+  ("J–0123456789", 1139),
+  ("+", 1196),
   ("FLTZ?", 1251),
   ("EPSVXY", 1366),
   ("ABCDHKNRU", 1479),
@@ -126,14 +127,36 @@ const widths: List<(Text, Int)> = [
   ("—…", 2048),
 ]
 
+const regular_widths: List<(Text, Int)> = [("t ", 569), ("abeo0123456789", 1139), ("½", 1708)]
+
+pub fn text_width(text: Str, size: F64, is_bold: Bool) -> F64 {
+  widths = if is_bold { bold_widths } else { regular_widths }
+  text.char_list().sum(char => {
+    (_, units) = widths.first_where(each => each.0.chars.has(char)) else panic("it's in the font")
+    F64(units) * size / 2048.0
+  })
+}
+
+// The left and right edges of a rectangle, or of a line of text.
+pub fn edges(element: Element) -> (F64, F64) {
+  x = element.numbers("x")[0]
+  if element.tag.name == "rect" { return (x, x + element.numbers("width")[0]) }
+
+  is_bold = element.get("font-weight") == "bold"
+  width = text_width(element.text, element.numbers("font-size")[0], is_bold)
+  match element.get("text-anchor") {
+    "start" => (x, x + width)
+    "end" => (x - width, x)
+    else => (x - width / 2.0, x + width / 2.0)
+  }
+}
+
 pub fn caption_width(caption: Element) -> F64 {
   var total = 0.0
   for part in caption.children {
     size = part.numbers("font-size").first() else caption.numbers("font-size")[0]
-    for char in part.text.chars {
-      (_, units) = widths.first_where(each => each.0.chars.has(char)) else panic("it's in the font")
-      total += F64(units) * size / 2048.0 + caption.numbers("letter-spacing")[0]
-    }
+    total += text_width(part.text, size, is_bold: true)
+      + F64(part.text.char_count()) * caption.numbers("letter-spacing")[0]
   }
 
   total
