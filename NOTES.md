@@ -25,8 +25,10 @@ None.
 14. `reply` changes no file.
 15. A script's tempo never changes its chart, or what `reply` suggests for it.
 16. A script with no `tempo:` line, or with `tempo: 140`, saves the same sound and picture as its
-    lines did before scripts had a tempo, byte for byte. The exception is a script that's refused for
-    an unusual line break.
+    lines did before scripts had a tempo, byte for byte. The exceptions are a script that's refused
+    for an unusual line break, and a panel whose beats or tally would run into its banner.
+17. A panel's number, beats, banner and tally stand apart, whole and readable, in any duet that can
+    be saved.
 
 ## Other rules
 - D, N, R and U keep their chord from both sides, since they're their own mirror images. Only the
@@ -57,6 +59,9 @@ None.
 - A chime is two octaves above its spot's note, and is damped as the blades part.
 - A caption has at most 11 characters of its word, and fewer if they wouldn't fit in the cleaner's
   half. Dots show where it's cut. It's measured for Helvetica or Arial, which the card asks for.
+- A banner only moves if the beats or the tally would overlap it, so a six-digit tally such as
+  `996 : 998` stays about a pixel from it. One that moves is narrower, and halfway between them. If
+  that's not enough, the tally's type shrinks, and then all three's, but never below 11 pixels.
 - The blush grows with time, and faster at each chime. The last panel is always fully pink.
 - A duet longer than a WAV file can hold, about 6 hours and 45 minutes, has a chart but isn't saved.
   That's its length at its own tempo, so a slower duet has room for fewer beats.

@@ -190,6 +190,7 @@ tested:
   arrows, the partner's dots, the stars, the banner, the tally, the captions' letters, notes and
   widths, and the order of the panels. Examples cover the key, the dialogue, the captions' words and
   each cleaner's half. The arrows are tried for every pair of poses, and the pink for every step.
+  The number, beats, banner and tally are measured at every width that a saved duet can give them.
 - **The sound.** The mix is compared with a model that has one squeak for each blade's stroke and
   one chime for each meeting, at generated tempos. A held letter sounds the same whatever the
   partner does.

@@ -92,13 +92,21 @@ pub const backdrop: Html = """
 
 pub fn Cartoon.draw(self, script: Script) -> Html {
   halves = Side.all.map(side => @half(side, script))
+  beats = "beat {beat_at(@panel.start)} to {beat_at(@panel.end)}"
+  tally = "{@points_so_far[0]} : {@points_so_far[1]}"
+  layout = if @panel.meetings().is_empty() {
+    usual_layout
+  } else {
+    layout_with_banner(beats, tally)
+  }
+
   """
     <use href="#backdrop"/>
     <path d="M0 10Q0 0 10 0H50V34H0Z" fill="#2c3644"/>
     <text class="number" x="25" y="24" font-size="{if @number < 1000 { 19 } else { 12 }}" font-weight="bold" fill="#fff">{@number}</text>
-    <text class="beat" x="60" y="22" font-size="13" text-anchor="start" fill="#5a6675">beat {beat_at(@panel.start)} to {beat_at(@panel.end)}</text>
-    {@banner()}
-    <text class="tally" x="368" y="23" font-size="16" font-weight="bold" text-anchor="end" fill="#5a6675"><tspan fill="{figure.blade_color(:inside)}">{@points_so_far[0]}</tspan> : <tspan fill="{figure.blade_color(:outside)}">{@points_so_far[1]}</tspan></text>
+    <text class="beat" x="{beats_left}" y="22" font-size="{layout.font_size}" text-anchor="start" fill="#5a6675">{beats}</text>
+    {@banner(layout)}
+    <text class="tally" x="{tally_right}" y="23" font-size="{layout.tally_size}" font-weight="bold" text-anchor="end" fill="#5a6675"><tspan fill="{figure.blade_color(:inside)}">{@points_so_far[0]}</tspan> : <tspan fill="{figure.blade_color(:outside)}">{@points_so_far[1]}</tspan></text>
     {halves}
     """
 }
@@ -108,7 +116,66 @@ fn beat_at(tick: Size) -> Text {
   "{tick / ticks_per_beat + 1}{if tick % ticks_per_beat == 0 { "" } else { "½" }}"
 }
 
-fn Cartoon.banner(self) -> Html {
+// The top of a panel has the beats, the banner and the tally, from left to right.
+const beats_left = 60
+const tally_right = 368
+
+data Layout {
+  font_size: Int,  // Of the beats and the banner.
+  tally_size: Int,
+  banner_middle: Int,
+  banner_reach: Int,  // Half its width.
+}
+
+const usual_layout = Layout { font_size: 13, tally_size: 16, banner_middle: 247, banner_reach: 53 }
+
+// The least space on each side of a banner that has had to move.
+const banner_gap = 8
+
+// If the beats or the tally would run into the banner, it's narrowed and put halfway between them.
+// The type then shrinks as far as it has to, beginning with the tally's.
+fn layout_with_banner(beats: Str, tally: Str) -> Layout {
+  Layout { font_size, tally_size, banner_middle, banner_reach } = usual_layout
+  (left, right) = space_between(beats, font_size, tally, tally_size)
+  if left <= banner_middle - banner_reach and banner_middle + banner_reach <= right {
+    return usual_layout
+  }
+
+  for size in reverse 11..=tally_size {
+    small = min(size, font_size)
+    (from, to) = space_between(beats, small, tally, size)
+    reach = 7 * small / 2  // A banner's words are under six times as wide as their size.
+    if to - from >= 2 * (reach + banner_gap) {
+      return Layout {
+        font_size: small,
+        tally_size: size,
+        banner_middle: (from + to) / 2,
+        banner_reach: reach,
+      }
+    }
+  }
+
+  panic("a duet that can be saved has at most six digits in each number")
+}
+
+// Where the beats end and the tally begins, rounded toward each other.
+fn space_between(beats: Str, beats_size: Int, tally: Str, tally_size: Int) -> (Int, Int) {
+  (beats_left + text_width(beats, beats_size), tally_right - text_width(tally, tally_size))
+}
+
+// In pixels, for the beats in Helvetica or Arial, or the tally in their bold.
+fn text_width(text: Str, font_size: Int) -> Int {
+  thousandths = text.char_list().sum(char => match char {
+    ' ' | 't' => 278
+    ':' => 333
+    '½' => 834
+    else => 556  // The digits, and the other letters of "beat" and "to".
+  })
+
+  (thousandths * font_size).ceil_div(1000)
+}
+
+fn Cartoon.banner(self, layout: Layout) -> Html {
   if @panel.meetings().is_empty() { return "" }
   words = if Side.all.first_where(side => @panel.points(side) > 0) is some(side) {
     "{side.name.upper_ascii()} +{@panel.points(side)}"
@@ -117,8 +184,8 @@ fn Cartoon.banner(self) -> Html {
   }
 
   """
-    <rect x="194" y="7" width="106" height="21" rx="10.5" fill="#ffd91a"/>
-    <text class="point" x="247" y="22" font-size="13" font-weight="bold" fill="#2c3644">{words}</text>
+    <rect x="{layout.banner_middle - layout.banner_reach}" y="7" width="{2 * layout.banner_reach}" height="21" rx="10.5" fill="#ffd91a"/>
+    <text class="point" x="{layout.banner_middle}" y="22" font-size="{layout.font_size}" font-weight="bold" fill="#2c3644">{words}</text>
     """
 }
 
