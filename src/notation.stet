@@ -174,8 +174,9 @@ fn is_unusual_break(char: Char) -> Bool {
 pub fn line_break_after(row: Str, mark: Ascii) -> Int? {
   claim (result is not none) == breaks_after(row, mark)
 
-  offset = try chars_after(row, mark).find_where(is_unusual_break)
-  row.cut(mark).0.char_count() + 2 + offset
+  (before, some(after)) = row.cut(mark) else return none
+  offset = try after.char_list().find_where(is_unusual_break)
+  before.char_count() + 2 + offset
 }
 
 fn refuse_line_break(row: Str, mark: Ascii, start: Place) {
