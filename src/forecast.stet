@@ -91,7 +91,6 @@ pub proof fn nothing_from_missed_strokes(
   if missed > 0 {
     nothing_from_missed_strokes(partner, missed - 1, reply, delay)
     set_aside_first_to_end(partner[missed - 1..], reply, delay)
-    set_aside_first_to_end(partner[missed..], reply, delay)
   }
 }
 
@@ -128,6 +127,8 @@ proof fn earns_alike(partner: [Stroke], reply: [Stroke], total: Total, one: Size
   }
 
   if reply.size > 1 { earns_alike(partner, reply[1..], total, one, other) }
+
+  // After the reply's last stroke there's nothing left to earn, at either delay.
   if reply.size == 1 {
     set_aside_first_to_end(partner, reply[1..], other)
     set_aside_first_to_end(partner[1..], reply[1..], one)

@@ -192,6 +192,7 @@ pub fn rows_of(source: Str) -> List<Str> {
 
   var rows = List<Str>()
   for line in source.trim_prefix("\u{feff}").lines() {
+    // `lines` leaves no LF in a line, and the split below leaves no CR in a row.
     invariant every row in rows { not row.has('\r') and not row.has('\n') }
 
     for row in line.split('\r') {
