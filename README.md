@@ -43,7 +43,8 @@ after a comment's `#` or a title's colon is a mistake, even at the line's end.
 
 A letter takes one beat, and so does the gap between words. Punctuation is shown and takes no time.
 Spell out any number that a cleaner says. A reply comes in half a beat behind the partner's last
-letter, unless a `/` says otherwise.
+letter, unless a `/` says otherwise. A cleaner always rests at least a beat between their own lines,
+even if that makes them late for a cue.
 
 | Mark | Meaning |
 |-|-|
@@ -67,12 +68,12 @@ The eight spots on the glass have these notes, seen from outside:
 One cleaner's right is the other's left, so repeating your partner mostly misses. To meet both
 blades, answer with the mirror image: **A G, B F, C E, H Z, I X, J P, K V, M S, O W** or **Q Y**.
 **D, N, R** and **U** mirror themselves, and nothing mirrors L or T. Many other pairs meet with one
-blade. In the chart, `i` and `o` say who scored, and `=` is a dead heat, which chimes and scores
-nothing.
+blade. In the chart, `i` and `o` say who scored, and `=` is a dead heat, in which both landed at
+once. That chimes and scores nothing.
 
-Hurrying is a way to dodge. A hurried letter has lifted before a reply that it cues can land, so
-`suds` meets `/mud` for six chimes, but `(suds)` misses `/(mud)` altogether. Holding a letter leaves
-you open, and a `/` in the hold says when your partner may strike:
+Hurrying is a way to dodge. Unless it's held, a hurried letter has lifted before a reply that it cues
+can land. So `suds` meets `/mud` for six chimes, but `(suds)` misses `/(mud)` altogether. Holding a
+letter leaves you open, and a `/` in the hold says when your partner may strike:
 
     $ printf 'in: you~~/~~\nout: (cute)\n' | tmp/main play -
     beat     1       5
@@ -134,7 +135,7 @@ That rally ends there, since the last reply is over before the inside cleaner ha
   word or phrase on each line. Spaces around one, blank lines and `#` comments are ignored. An entry
   that has a `/`, or that a script would refuse, is skipped, and so is a comment with an unusual line
   break after its `#`. Standard error says how many were. A list with no usable entry is refused.
-  Either file may be `-`, but not both.
+  Either file may be `-`, but giving it for both is a wrong option.
 - **The tries.** Each entry is tried as written and, if it has no brackets, hurried as a whole. It
   cuts in before each letter of the last line, and each `~` that holds one. If you put a `/` in that
   line, that's the only cue. A try with no chime is dropped.
