@@ -1,17 +1,34 @@
-// These tests run the real main on a simulated machine.
-import codec
-import file_details
+// Runs the real main on a simulated machine. The tests in scenes/ share these helpers, and have a
+// file for each subject.
 import io
-import sha256
-import system
 import server/scenarios { CommandResult, run_command, start_command }
 import ./banter { Turn }
 
-const good_script = "in: /um\nout: us\n"
+pub const good_script = "in: /um\nout: us\n"
 
-fn with_tool(scene: fn()) {
+// The machine starts with two scripts, in the files `good` and `bad`.
+pub fn with_tool(scene: fn()) {
   files = [("good", good_script), ("bad", "in: hi\nout: at 8\n")]
   scenarios.run(main, autostart: false, files: files.map(x => (x.0, x.1.bytes)), scene)
+}
+
+// Unlike `scenarios.read_file_bytes`, this follows links.
+pub fn contents(path: Path) -> List<u8>? {
+  real_path = try scenarios.main_host().edit_disk(disk => {
+    with Fs, Disk, FileInfo, FileControl = edit disk {
+      some(io.real_path(path)) catch e {
+        if e.reason is not :missing { panic("only a missing file can't be found") }
+        none
+      }
+    }
+  })
+
+  scenarios.read_file_bytes(real_path.trim_prefix("/here/"))
+}
+
+// The duet and the score.
+pub fn saved_in(folder: Path) -> (List<u8>?, List<u8>?) {
+  (contents("{folder}/duet.wav"), contents("{folder}/score.svg"))
 }
 
 test "play prints the chart of a file, or of standard input" with scenarios {
@@ -153,7 +170,7 @@ test "a form feed on a blank line, or before a comment, is still just a space" w
   })
 }
 
-const slow_mud = "title: Slow Mud\ntempo: 70\nin:  /Mud~.\nout: Suds~!\n"
+pub const slow_mud = "title: Slow Mud\ntempo: 70\nin:  /Mud~.\nout: Suds~!\n"
 
 test "the chart counts beats, whatever the tempo" with scenarios {
   expect_chart(slow_mud, """
@@ -278,252 +295,6 @@ test "a reader that goes away ends the tool with 141" with scenarios {
     process = start_command("mirror")
     process.close_output()
     expect process.wait_for_exit(1m) == 141
-  })
-}
-
-test "play saves the duet and the score in the folder that it's given" with scenarios {
-  with_tool(() => {
-    expect run_command("play good -o new/take") == run_command("play good")
-    expect scenarios.read_file_bytes("new/take/duet.wav")?.size == 44 + 5 * 9450 * 4
-    expect scenarios.read_file("new/take/score.svg")?.ends_with("</svg>\n") == true
-  })
-}
-
-fn digest_of(name: Str) -> Text {
-  codec.hex(sha256.sha256(scenarios.read_file_bytes(name) else panic("the file was saved")))
-}
-
-// These digests are of the files that were saved before scripts had a tempo.
-test "at the usual tempo, the sound and the picture keep every byte" with scenarios {
-  script = "title: Mud\nin: (Oh,) /mud~.\nout: Suds~!\n" + each("", "tempo: 140\n")
-  with_tool(() => {
-    expect run_command("play - -o take", input: script).exit_code == 0
-    expect digest_of("take/duet.wav")
-      == "46480e34acca07365e7bba74140f04ce52b4c7174ae4d233813d6415e0e541f1"
-    expect digest_of("take/score.svg")
-      == "5fa6a8659be3167202742ce7f07d9ad2fd985cf160b6ef0daf56a94041453385"
-  })
-}
-
-test "half the tempo takes twice as long, and changes only the card's heading" with scenarios {
-  with_tool(() => {
-    scenarios.write_file("slow.glass", slow_mud)
-    scenarios.write_file("usual.glass", slow_mud.replace("tempo: 70\n", ""))
-    expect run_command("play slow.glass -o slow") == run_command("play usual.glass -o usual")
-    expect scenarios.read_file_bytes("usual/duet.wav")?.size == 44 + 11 * 9450 * 4
-
-    wav = scenarios.read_file_bytes("slow/duet.wav") else panic("the duet was saved")
-    expect wav.size == 44 + 2 * 11 * 9450 * 4 and wav.le32(40) == 2 * 11 * 9450 * 4
-
-    svg = scenarios.read_file("slow/score.svg") else panic("the score was saved")
-    expect svg.contains(" 70 BEATS A MINUTE<")
-    expect scenarios.read_file("usual/score.svg") == svg.replace(" 70 BEATS", " 140 BEATS")
-  })
-}
-
-test "a duet that's only too long because it's slow isn't saved" with scenarios {
-  with_tool(() => {
-    script = "tempo: 40\nin: a{"~".repeat(16_231)}"
-    expect run_command("play - -o take", input: script) == CommandResult {
-      exit_code: 1,
-      stderr: "glass: the duet is too long for a WAV file, which holds 6 hours and 45 minutes\n",
-    }
-
-    expect saved_in("take") == (none, none)
-  })
-}
-
-test "the folder can be spelled in any way" with scenarios {
-  with_tool(() => {
-    expect run_command("play good -o {each("take/", "take/.", "./take/./")}").exit_code == 0
-    expect saved_in("take") is (some(_), some(_))
-  })
-}
-
-test "a script that's refused leaves the last duet alone" with scenarios {
-  with_tool(() => {
-    scenarios.write_file("take/duet.wav", "the last duet")
-    expect run_command("play bad -o take").exit_code == 1
-    expect run_command("play - -o take", input: "in: a{"~".repeat(56_811)}") == CommandResult {
-      exit_code: 1,
-      stderr: "glass: the duet is too long for a WAV file, which holds 6 hours and 45 minutes\n",
-    }
-
-    expect scenarios.read_file("take/duet.wav") == "the last duet"
-  })
-}
-
-test "the script is never overwritten" with scenarios {
-  name = each("duet.wav", "score.svg")
-  with_tool(() => {
-    scenarios.write_file("take/{name}", good_script)
-    expect run_command("play take/{name} -o ./take") == CommandResult {
-      exit_code: 1,
-      stderr: "glass: saving in that folder would overwrite the script\n",
-    }
-
-    expect scenarios.read_file("take/{name}") == good_script
-  })
-}
-
-test "a folder that can't be made is reported" with scenarios {
-  with_tool(() => { expect run_command("play good -o bad/take").exit_code == 3 })
-}
-
-// Unlike `scenarios.read_file_bytes`, this follows links.
-fn contents(path: Path) -> List<u8>? {
-  real_path = try scenarios.main_host().edit_disk(disk => {
-    with Fs, Disk, FileInfo, FileControl = edit disk {
-      some(io.real_path(path)) catch e {
-        if e.reason is not :missing { panic("only a missing file can't be found") }
-        none
-      }
-    }
-  })
-
-  scenarios.read_file_bytes(real_path.trim_prefix("/here/"))
-}
-
-fn saved_in(folder: Path) -> (List<u8>?, List<u8>?) {
-  (contents("{folder}/duet.wav"), contents("{folder}/score.svg"))
-}
-
-fn limit_file_size(bytes: Int) {
-  scenarios.main_host().edit_disk(disk => { disk.max_file_size = bytes })
-}
-
-test "a score that can't be written doesn't leave the new duet beside the old one" with scenarios {
-  with_tool(() => {
-    expect run_command("play - -o take", input: "in: (a)").exit_code == 0
-    before = saved_in("take")
-
-    // The duet fits, but not a score with this title.
-    limit_file_size(40_000)
-    script = "title: {"x".repeat(40_000)}\nout: (b)"
-    expect run_command("play - -o take", input: script).exit_code == 3
-    expect saved_in("take") == before
-  })
-}
-
-test "whatever fails, each file is whole, and a score is beside its own duet" with scenarios {
-  with_tool(() => {
-    expect run_command("play - -o take", input: "in: (a)").exit_code == 0
-    expect run_command("play - -o expected", input: "out: (b)").exit_code == 0
-    (before, after) = (saved_in("take"), saved_in("expected"))
-
-    outcome = simulate(() => run_command("play - -o take", input: "out: (b)"))
-
-    left = saved_in("take")
-    unfinished = [before, (before.0, none), (after.0, none)]
-    expect left == after or (outcome.exit_code != 0 and unfinished.has(left))
-  })
-}
-
-test "a run that can't write all of the sound leaves the old pair" with scenarios {
-  with_tool(() => {
-    expect run_command("play - -o take", input: "in: (a)").exit_code == 0
-    before = saved_in("take")
-    limit_file_size(44 + 5 * 9450 * 4 - each(1, 1000, 100_000))
-    expect run_command("play good -o take")
-      == CommandResult { exit_code: 3, stderr: "glass: \"take/duet.wav\": it's too large\n" }
-    expect saved_in("take") == before
-  })
-}
-
-fn make_link(target: Path, at: Path) {
-  scenarios.main_host().edit_disk(disk => {
-    with Fs, Disk, FileInfo, FileControl = edit disk {
-      file_details.make_symlink(target, at) catch _ { panic("the name is free") }
-    }
-  })
-}
-
-test "a score that's a link is saved where it leads" with scenarios {
-  with_tool(() => {
-    scenarios.write_file("take/cards/{each("today", "other")}", "an old score")
-    make_link("cards/today", at: "take/score.svg")
-    expect run_command("play good -o take") == run_command("play good -o expected")
-    expect contents("take/score.svg") == scenarios.read_file_bytes("expected/score.svg")
-    expect contents("take/cards/today") == contents("expected/score.svg")
-  })
-}
-
-test "a linked output is saved in a folder whose name ends in a dot" with scenarios {
-  name = each("score.svg", "duet.wav")
-  with_tool(() => {
-    scenarios.write_file("m/notes", "")
-    make_link("card.svg", at: system.any_path("m/{name}"))
-    expect run_command("play - -o {each("m/.", "m/./.")}", input: "in: hi\n")
-      == run_command("play - -o expected", input: "in: hi\n")
-    expect saved_in("m") == saved_in("expected")
-    expect contents("m/card.svg") == scenarios.read_file_bytes("expected/{name}")
-  })
-}
-
-test "a score that's a link to the duet is refused" with scenarios {
-  with_tool(() => {
-    scenarios.write_file("take/duet.wav", "the last duet")
-    make_link("duet.wav", at: "take/score.svg")
-    expect run_command("play good -o take") == CommandResult {
-      exit_code: 3,
-      stderr: "glass: duet.wav and score.svg lead to the same file. Remove the link\n",
-    }
-
-    expect scenarios.read_file("take/duet.wav") == "the last duet"
-  })
-}
-
-test "wherever links lead, both files are right or the run is refused" with scenarios {
-  // Each output is a link to one of these, unless that's its own name.
-  duet_at = each("duet.wav", "score.svg", "spare", "old/spare")
-  score_at = each("duet.wav", "score.svg", "spare", "old/spare")
-  is_loop = duet_at == "score.svg" and score_at == "duet.wav"
-  is_shared = duet_at == score_at or duet_at == "score.svg" or score_at == "duet.wav"
-  has_files = each(false, true)
-  with_tool(() => {
-    scenarios.write_file("take/old/notes", "")
-    if has_files {
-      for name in ["spare", "old/spare"] { scenarios.write_file("take/{name}", name) }
-    }
-
-    for (name, target) in [("duet.wav", duet_at), ("score.svg", score_at)] {
-      if target != name {
-        spelling = each("", "old/../") + target
-        make_link(system.any_path(spelling), at: system.any_path("take/{name}"))
-      } else if has_files {
-        scenarios.write_file("take/{name}", name)
-      }
-    }
-
-    before = if is_loop { none } else { some(saved_in("take")) }
-    expect run_command("play - -o take", input: "in: (a)").exit_code
-      == if is_shared { 3 } else { 0 }
-    expect run_command("play - -o expected", input: "in: (a)").exit_code == 0
-    if before is some(pair) {
-      expect saved_in("take") == if is_shared { pair } else { saved_in("expected") }
-    }
-  })
-}
-
-test "a link by another spelling is refused on a disk that ignores case" with scenarios {
-  with_tool(() => {
-    scenarios.main_host().edit_disk(disk => { disk.ignores_case = true })
-    scenarios.write_file("take/{each("duet.wav", "notes")}", "")
-    make_link("DUET.WAV", at: "take/score.svg")
-    before = saved_in("take")
-    expect run_command("play good -o take").exit_code == 3
-    expect saved_in("take") == before
-  })
-}
-
-test "two runs that save in one folder leave the duet and the score of one script" with scenarios {
-  with_tool(() => {
-    scenarios.check_concurrent(
-      "play - -o take",
-      "play - -o take",
-      first_input: "in: (a)",
-      second_input: "out: (b)",
-    )
   })
 }
 
