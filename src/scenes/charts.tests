@@ -89,6 +89,28 @@ test "a slash after a hold, or in a held pause, cues the next letter" with scena
   )
 }
 
+test "dead heats are marked in each row of a long chart, and score nothing" with scenarios {
+  expect_chart(
+    "in: /hu missed a bit up there, my darling~~\nout: (~)u said the ladder to the bucket and rope\n",
+    """
+      beat     1       5       9       13      17      21      25      29
+      inside   H-U-  M-I-S-S-E-D-  A-  B-I-T-  U-P-  T-H-E-R-E-  M-Y-  D-A-R-L-
+      outside    U-  S-A-I-D-  T-H-E-  L-A-D-D-E-R-  T-O-  T-H-E-  B-U-C-K-E-T-
+      chimes     2   2   1     1   1       1   1 1   1             1   1     1
+      point      =   =   =     =   =       =   = =   =             =   =     =
+
+      beat     33      37      41
+      inside   I-N-G-----
+      outside    A-N-D-  R-O-P-E-
+      chimes     1 1 1
+      point      = = o
+
+      17 chimes. Inside 0, outside 1. Outside wins.
+
+      """,
+  )
+}
+
 test "a lone CR ends a title or a comment" with scenarios {
   expect_chart(
     "title: T\rin: um\nout: us\n",

@@ -18,6 +18,14 @@ test "play says what's wrong with a script, and where" with scenarios {
   })
 }
 
+test "a bracket that's never closed is refused where it opens" with scenarios {
+  with_tool(() => {
+    scenarios.write_file("talk.glass", "in: Hello.\nout: Oh, (quite cute\n")
+    expect run_command("play talk.glass")
+      == CommandResult { exit_code: 1, stderr: "glass: talk.glass:2:10: this ( is never closed\n" }
+  })
+}
+
 test "CR, CR LF and LF each count once in a mistake's line number" with scenarios {
   with_tool(() => {
     scenarios.write_file("mixed.glass", "# note\rin: hi\r\n\nout: at 8\n")

@@ -114,6 +114,28 @@ test "reply lands where the replier comes free, or on its cue if that's later" w
   }
 }
 
+test "the inside cleaner can reply to a long hold, with words from standard input" with scenarios {
+  with_tool(() => {
+    scenarios.write_file("talk.glass", "out: /Oh\nin: (a)\nout: u~~~~~~\n")
+    expect run_command("reply talk.glass --words -", input: "(uu)\nmud\nlot\n") == CommandResult {
+      stdout: """
+        # 1. Wins 4, gives 0, chimes 4, mirrors 2.
+        out: /u~~~~~~
+        in: (uu)
+
+        # 2. Wins 3, gives 0, chimes 3, mirrors 0.
+        out: /u~~~~~~
+        in: lot
+
+        # 3. Wins 2, gives 0, chimes 2, mirrors 1.
+        out: /u~~~~~~
+        in: mud
+
+        """,
+    }
+  })
+}
+
 // The word list.
 
 test "reply keeps to a written slash, and says what it skipped" with scenarios {

@@ -77,15 +77,16 @@ test "a duet that's only too long because it's slow isn't saved" with scenarios 
 }
 
 test "the script is never overwritten" with scenarios {
-  name = each("duet.wav", "score.svg")
+  (name, other) = each(("duet.wav", "score.svg"), ("score.svg", "duet.wav"))
   with_tool(() => {
     scenarios.write_file("take/{name}", good_script)
-    expect run_command("play take/{name} -o ./take") == CommandResult {
+    expect run_command("play take/{name} -o {each("take", "./take")}") == CommandResult {
       exit_code: 1,
       stderr: "glass: saving in that folder would overwrite the script\n",
     }
 
     expect scenarios.read_file("take/{name}") == good_script
+    expect scenarios.read_file_bytes("take/{other}") is none
   })
 }
 
