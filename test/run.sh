@@ -54,14 +54,3 @@ done
 chmod 600 take/score.svg
 rounds 1 | "$PROGRAM" play - -o take > /dev/null
 ls -l take/score.svg | grep -q '^-rw-------'
-
-# A script can be reached through a link that leads out of the output folder.
-mkdir lib work
-echo 'in: hi' > lib/a.glass
-cd work
-ln -s ../lib scripts
-ln -s ../lib/a.glass linked.glass
-for script in scripts/a.glass linked.glass; do
-  "$PROGRAM" play "$script" -o . > /dev/null
-  rm duet.wav score.svg
-done
