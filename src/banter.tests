@@ -1,4 +1,4 @@
-// Scripts for tests, made from generated values.
+// Scripts for tests, made from generated values, and the line breaks that they may have.
 import ./duet { Panel }
 import ./notation
 import ./semaphore { Letter }
@@ -35,3 +35,9 @@ fn marked(letter: Letter, mark: Mark) -> Text {
 pub fn panels_of(source: Str) -> List<Panel> {
   duet.cut_into_panels(timing.schedule(notation.parse(source)))
 }
+
+// These don't end a line of a script, though some editors show them as if they did.
+pub const unusual_breaks: List<Text> = ["\u{b}", "\u{c}", "\u{85}", "\u{2028}", "\u{2029}"]
+
+// All that Unicode counts as the end of a line.
+pub const line_breaks: List<Text> = ["\n", "\r\n", "\r"] + unusual_breaks

@@ -87,10 +87,10 @@ test "the number, the beats, the banner and the tally stand apart, whole and rea
     for at in 1..in_order.size { expect in_order[at - 1] < in_order[at] }
     expect panel.named("text").all(text => text.numbers("font-size")[0] >= 11.0)
 
-    // Wherever they always stood apart, they keep their sizes and places.
-    had_room = 60.0 + onlooker.text_width(beats.text, 13.0, is_bold: false) < 194.0
+    // If their usual sizes and places leave the banner clear, nothing moves or shrinks.
+    has_room = 60.0 + onlooker.text_width(beats.text, 13.0, is_bold: false) < 194.0
       and 300.0 < 368.0 - onlooker.text_width(tally.text, 16.0, is_bold: true)
-    if had_room or banners.is_empty() {
+    if has_room or banners.is_empty() {
       expect (beats.get("font-size"), tally.get("font-size")) == ("13", "16")
       expect banners.all(banner => onlooker.edges(banner) == (194.0, 300.0))
       expect panel.all("point").all(words => words.get("font-size") == "13")

@@ -169,25 +169,13 @@ test "however lines end, each is read and counted once" (rows: List<(Row, Ending
     and found == Mistake { line, column: 1, problem: :not_utf8 }
 }
 
-// All that Unicode counts as the end of a line.
-const line_breaks: List<Text> = [
-  "\n",
-  "\r\n",
-  "\r",
-  "\u{b}",
-  "\u{c}",
-  "\u{85}",
-  "\u{2028}",
-  "\u{2029}",
-]
-
 test "each line that an editor could show is signalled, or the script is refused" {
   shown = ["", "#", " # so: é", "title:", "Title: #1 é", "tempo: 70", "in: um", "out: us"]
   for first in shown {
     for second in shown {
       rows = [first, second, "out: oh", "in: hi"]
-      for one in line_breaks {
-        for other in line_breaks {
+      for one in banter.line_breaks {
+        for other in banter.line_breaks {
           script = parse("{rows[0]}{one}{rows[1]}{other}{rows[2]}\n{rows[3]}") catch _ { continue }
           expect script.lines == parse(rows.filter(has_speaker).join("\n")).lines
         }
@@ -198,7 +186,7 @@ test "each line that an editor could show is signalled, or the script is refused
 
 test "the first unusual line break in a comment or a title is refused at its own place" {
   before = each("#", "\u{c} # é: #", "title:", "\u{c}Title\u{c}: é: #")
-  source = "\u{c}\u{2028}\n{before}{line_breaks[each(3..8)]}{each("", "in: a\u{c}")}\nin: hi"
+  source = "\u{c}\u{2028}\n{before}{each(banter.unusual_breaks)}{each("", "in: a\u{c}")}\nin: hi"
   expect parse(source) fails found
     and found == Mistake { line: 2, column: before.char_count() + 1, problem: :line_break }
 }

@@ -33,7 +33,8 @@ test "a reply that's still resting lands late, whichever slash cues it" {
   expect scripts("out: /a~~~\nin: bbbbbu", ["u"]) == ["out: /a~~~\nin: bbbbb/u\nout: u\n"]
 }
 
-// The rest is a slow model, written from the ticket. It writes out each try, and plays all of it.
+// The rest is a slow model of the search that README.md describes. It writes out each try, and
+// plays all of it.
 
 fn totals(script: Str, replier: Side) -> Gain {
   panels = banter.panels_of(script)

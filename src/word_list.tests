@@ -1,3 +1,5 @@
+import ./banter
+
 test "spaces, blank lines and comments are ignored, however lines end" {
   source = ["\u{feff}# Compliments", "", "  quite cute \t", " # so", "“(Oh)  you~!”", "in: a"]
   expect read(source.join(each("\n", "\r\n", "\r")))
@@ -12,7 +14,7 @@ test "an entry with a slash or a mistake is skipped, and its line is noted" {
 
 test "an entry that an editor could show on its own line is read, or counted as skipped" {
   before = each("", "#", " # nice ones", "tea")
-  line_break = each("\n", "\r\n", "\r", "\u{b}", "\u{c}", "\u{85}", "\u{2028}", "\u{2029}")
+  line_break = each(banter.line_breaks)
   list = read("us\n{before}{line_break}suds\n")
   expect list.entries.has("suds") or list.skipped == [2]
 }
