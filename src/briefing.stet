@@ -4,6 +4,7 @@ import ./duet { Panel }
 import ./figure
 import ./glass { Side }
 import ./notation { Script }
+import ./palette { ink, pale_ink }
 import ./semaphore { Direction }
 
 pub data Briefing { drawing: Html, height: Int }
@@ -20,14 +21,14 @@ pub fn draw(script: Script, panels: [Panel], width: Int) -> Briefing {
       y += row_height
       if at == 0 { rows.push(speaker(line.side, first_panels[number], y)) }
       rows.push("""
-        <text x="170" y="{y}" font-family="monospace" font-size="18" text-anchor="start" fill="#2c3644">{words}</text>
+        <text x="170" y="{y}" font-family="monospace" font-size="18" text-anchor="start" fill="{ink}">{words}</text>
         """)
     }
   }
 
   height = max(y + 24, key_height)
   drawing: Html = """
-    <rect width="{width}" height="{height}" rx="10" fill="#fff" stroke="#2c3644" stroke-width="2"/>
+    <rect width="{width}" height="{height}" rx="10" fill="#fff" stroke="{ink}" stroke-width="2"/>
     {rows}
     <g transform="translate({width - 764} 0)">{key()}</g>
     """
@@ -48,7 +49,7 @@ fn first_panels_of(script: Script, panels: [Panel]) -> List<Int> {
 
 fn speaker(side: Side, first_panel: Int, y: Int) -> Html {
   """
-    <text x="56" y="{y}" font-size="15" font-weight="bold" text-anchor="end" fill="#5a6675">{first_panel}</text>
+    <text x="56" y="{y}" font-size="15" font-weight="bold" text-anchor="end" fill="{pale_ink}">{first_panel}</text>
     <text x="72" y="{y}" font-size="15" font-weight="bold" text-anchor="start" fill="{figure.blade_color(side)}">{side.name.upper_ascii()}</text>
     """
 }
@@ -70,14 +71,14 @@ fn key() -> Html {
   rings = Side.all.map(note_ring)
   """
     {rings}
-    <g font-size="15" text-anchor="start" fill="#2c3644">
+    <g font-size="15" text-anchor="start" fill="{ink}">
       <text x="460" y="52">Each cleaner is seen from the front.</text>
       <text x="460" y="94">The arm has just moved this way.</text>
       <text x="460" y="136">The partner's blade, through the glass.</text>
       <text x="460" y="178">A chime. The second to arrive scores.</text>
     </g>
-    <circle cx="426" cy="47" r="13" stroke="#2c3644" stroke-width="1.3"/>
-    <path d="M421 44v.1M431 44v.1M422 52h8" stroke="#2c3644" stroke-width="2"/>
+    <circle cx="426" cy="47" r="13" stroke="{ink}" stroke-width="1.3"/>
+    <path d="M421 44v.1M431 44v.1M422 52h8" stroke="{ink}" stroke-width="2"/>
     <g transform="translate(426 146)">{figure.arrow(248, 294, 60.0)}</g>
     {figure.dot((418.0, 131.0), 5, figure.blade_color(:inside))}
     {figure.dot((434.0, 131.0), 5, figure.blade_color(:outside))}

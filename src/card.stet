@@ -5,6 +5,7 @@ import ./cartoon
 import ./chart
 import ./duet { Panel }
 import ./notation { Script, Tempo }
+import ./palette { ink }
 
 const columns = 4
 const gap = 12
@@ -48,7 +49,7 @@ fn heading(title: Str, tempo: Tempo, card_height: Int) -> Html {
   """
     <defs>{cartoon.backdrop}</defs>
     <rect width="{width}" height="{card_height}" fill="#eef1f4"/>
-    <rect width="{width}" height="{heading_height}" fill="#2c3644"/>
+    <rect width="{width}" height="{heading_height}" fill="{ink}"/>
     <text x="{margin}" y="56" font-size="{font_size}" font-weight="bold" text-anchor="start" fill="#fff">{title}</text>
     <text x="{margin}" y="86" font-size="16" letter-spacing="2" text-anchor="start" fill="#ffd91a">FOR YOUR SAFETY, PLEASE STUDY BOTH SIDES OF THE GLASS · {tempo} BEATS A MINUTE</text>
     """
@@ -56,7 +57,7 @@ fn heading(title: Str, tempo: Tempo, card_height: Int) -> Html {
 
 fn footer(panels: [Panel], top: Int) -> Html {
   """
-    <rect y="{top}" width="{width}" height="{footer_height}" fill="#2c3644"/>
+    <rect y="{top}" width="{width}" height="{footer_height}" fill="{ink}"/>
     <text class="verdict" x="{margin}" y="{top + 52}" font-size="28" font-weight="bold" text-anchor="start" fill="#fff">{chart.verdict(panels)}</text>
     <text x="{width - margin}" y="{top + 49}" font-size="16" letter-spacing="2" text-anchor="end" fill="#ff96be">SOME PINKNESS IS NORMAL. DO NOT OPEN THE WINDOW.</text>
     """

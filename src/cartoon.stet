@@ -4,6 +4,7 @@ import ./duet { Panel }
 import ./figure { Figure, Percent }
 import ./glass { Side }
 import ./notation { Script, ticks_per_beat }
+import ./palette { ink, pale_ink }
 import ./timing { Stroke }
 
 pub const width = 380
@@ -86,7 +87,7 @@ pub const backdrop: Html = """
     <path d="M285 34V100" stroke="#b3c9d9" stroke-width="1.5"/>
     <path d="M262 209h46" stroke="#b3c9d9" stroke-width="4"/>
     <path d="M190 34V218" stroke="#9cc3dc" stroke-width="4" stroke-linecap="butt"/>
-    <rect width="380" height="276" rx="10" stroke="#2c3644" stroke-width="2"/>
+    <rect width="380" height="276" rx="10" stroke="{ink}" stroke-width="2"/>
   </g>
   """
 
@@ -102,11 +103,11 @@ pub fn Cartoon.draw(self, script: Script) -> Html {
 
   """
     <use href="#backdrop"/>
-    <path d="M0 10Q0 0 10 0H50V34H0Z" fill="#2c3644"/>
+    <path d="M0 10Q0 0 10 0H50V34H0Z" fill="{ink}"/>
     <text class="number" x="25" y="24" font-size="{if @number < 1000 { 19 } else { 12 }}" font-weight="bold" fill="#fff">{@number}</text>
-    <text class="beat" x="{beats_left}" y="22" font-size="{layout.font_size}" text-anchor="start" fill="#5a6675">{beats}</text>
+    <text class="beat" x="{beats_left}" y="22" font-size="{layout.font_size}" text-anchor="start" fill="{pale_ink}">{beats}</text>
     {@banner(layout)}
-    <text class="tally" x="{tally_right}" y="23" font-size="{layout.tally_size}" font-weight="bold" text-anchor="end" fill="#5a6675"><tspan fill="{figure.blade_color(:inside)}">{@points_so_far[0]}</tspan> : <tspan fill="{figure.blade_color(:outside)}">{@points_so_far[1]}</tspan></text>
+    <text class="tally" x="{tally_right}" y="23" font-size="{layout.tally_size}" font-weight="bold" text-anchor="end" fill="{pale_ink}"><tspan fill="{figure.blade_color(:inside)}">{@points_so_far[0]}</tspan> : <tspan fill="{figure.blade_color(:outside)}">{@points_so_far[1]}</tspan></text>
     {halves}
     """
 }
@@ -185,7 +186,7 @@ fn Cartoon.banner(self, layout: Layout) -> Html {
 
   """
     <rect x="{layout.banner_middle - layout.banner_reach}" y="7" width="{2 * layout.banner_reach}" height="21" rx="10.5" fill="#ffd91a"/>
-    <text class="point" x="{layout.banner_middle}" y="22" font-size="{layout.font_size}" font-weight="bold" fill="#2c3644">{words}</text>
+    <text class="point" x="{layout.banner_middle}" y="22" font-size="{layout.font_size}" font-weight="bold" fill="{ink}">{words}</text>
     """
 }
 
@@ -215,8 +216,8 @@ fn caption(side: Side, stroke: Stroke, script: Script) -> Html {
   (before, after) = rest_of_word(text, stroke.position)
   notes = glass.chord(side, stroke.letter).sorted_by(spot => Int(spot)).map(spot => spot.note())
   """
-    <text y="121" font-size="{word_size}" font-weight="bold" letter-spacing="1"><tspan fill="#2c3644">{before}</tspan><tspan class="letter" font-size="{letter_size}" fill="{figure.blade_color(side)}">{stroke.letter.capital()}</tspan><tspan fill="#a3aeba">{after}</tspan></text>
-    <text class="notes" y="140" font-size="12" fill="#5a6675">{notes.join(" + ")}</text>
+    <text y="121" font-size="{word_size}" font-weight="bold" letter-spacing="1"><tspan fill="{ink}">{before}</tspan><tspan class="letter" font-size="{letter_size}" fill="{figure.blade_color(side)}">{stroke.letter.capital()}</tspan><tspan fill="#a3aeba">{after}</tspan></text>
+    <text class="notes" y="140" font-size="12" fill="{pale_ink}">{notes.join(" + ")}</text>
     """
 }
 

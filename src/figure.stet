@@ -1,6 +1,7 @@
 // Draws one cleaner from the front, in SVG coordinates whose origin is between the shoulders.
 import markup
 import ./glass { Side, Spot }
+import ./palette { ink }
 import ./semaphore { Direction, Letter }
 
 pub type Percent = Int where 0 <= it <= 100
@@ -59,9 +60,9 @@ fn head(side: Side, skin: Str) -> Html {
   }
 
   """
-    <circle class="face" cy="-20" r="11" fill="{skin}" stroke="#2c3644" stroke-width="1.3"/>
-    <path d="M-4 -21.5v.1M4 -21.5v.1" stroke="#2c3644" stroke-width="2.6"/>
-    <path d="M-3.5 -15h7" stroke="#2c3644" stroke-width="1.3"/>
+    <circle class="face" cy="-20" r="11" fill="{skin}" stroke="{ink}" stroke-width="1.3"/>
+    <path d="M-4 -21.5v.1M4 -21.5v.1" stroke="{ink}" stroke-width="2.6"/>
+    <path d="M-3.5 -15h7" stroke="{ink}" stroke-width="1.3"/>
     {hat}
     """
 }
