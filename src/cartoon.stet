@@ -2,6 +2,7 @@
 import markup
 import ./duet { Panel }
 import ./figure { Figure, Percent }
+import ./font
 import ./glass { Side }
 import ./notation { Script, ticks_per_beat }
 import ./palette { ink, pale_ink }
@@ -161,19 +162,10 @@ fn layout_with_banner(beats: Str, tally: Str) -> Layout {
 
 // Where the beats end and the tally begins, rounded toward each other.
 fn space_between(beats: Str, beats_size: Int, tally: Str, tally_size: Int) -> (Int, Int) {
-  (beats_left + text_width(beats, beats_size), tally_right - text_width(tally, tally_size))
-}
-
-// In pixels, for the beats in Helvetica or Arial, or the tally in their bold.
-fn text_width(text: Str, font_size: Int) -> Int {
-  thousandths = text.char_list().sum(char => match char {
-    ' ' | 't' => 278
-    ':' => 333
-    '½' => 834
-    else => 556  // The digits, and the other letters of "beat" and "to".
-  })
-
-  (thousandths * font_size).ceil_div(1000)
+  (
+    beats_left + font.width(beats, :regular, beats_size).ceil_div(1000),
+    tally_right - font.width(tally, :bold, tally_size).ceil_div(1000),
+  )
 }
 
 fn Cartoon.banner(self, layout: Layout) -> Html {
@@ -232,34 +224,17 @@ const max_caption_width = width / 2 - 4
 fn rest_of_word(text: [Char], position: Size) -> (Text, Text) {
   for room in reverse 0..=caption_room {
     (before, after) = neighbors(text, position, room)
-    millipixels = advance(text[position].upper_ascii(), letter_size)
-      + (before + after).char_list().sum(char => advance(char, word_size))
+    millipixels = spaced_width("{text[position].upper_ascii()}", letter_size)
+      + spaced_width(before + after, word_size)
     if millipixels <= 1000 * max_caption_width { return (before, after) }
   }
 
   panic("any letter fits between two sets of dots")
 }
 
-// The thousandths of a pixel that a character takes in a caption, with its pixel of letter spacing.
-fn advance(char: Char, font_size: Int) -> Int { bold_width(char) * font_size + 1000 }
-
-// In thousandths of the font's size. Helvetica Bold and Arial Bold have the same widths.
-fn bold_width(char: Char) -> Int {
-  match char {
-    '\'' => 238
-    'I' | '.' | ',' | '‘' | '’' => 278
-    '!' | '-' | ':' | ';' => 333
-    '"' => 474
-    '“' | '”' => 500
-    'J' | '–' => 556
-    'F' | 'L' | 'T' | 'Z' | '?' => 611
-    'E' | 'P' | 'S' | 'V' | 'X' | 'Y' => 667
-    'A' | 'B' | 'C' | 'D' | 'H' | 'K' | 'N' | 'R' | 'U' => 722
-    'G' | 'O' | 'Q' => 778
-    'M' => 833
-    'W' => 944
-    else => 1000  // The long dash and the dots.
-  }
+// In thousandths of a pixel. A caption has a pixel of letter spacing after each character.
+fn spaced_width(text: Str, font_size: Int) -> Int {
+  font.width(text, :bold, font_size) + 1000 * text.char_count()
 }
 
 // Up to `room` characters of the word round one letter, with dots where it goes on.
