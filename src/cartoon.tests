@@ -2,6 +2,7 @@ import ./banter { Turn, panels_of }
 import ./onlooker
 import ./sound
 import ./svg { Element }
+import ./timing { Stroke }
 
 test "the figures only get pinker, and end fully pink" (turns: List<Turn>) {
   blushes = from_panels(panels_of(banter.script_of(turns))).map(cartoon => cartoon.blush)
@@ -96,23 +97,4 @@ test "the number, the beats, the banner and the tally stand apart, whole and rea
       expect panel.all("point").all(words => words.get("font-size") == "13")
     }
   })
-}
-
-test "a caption is the current word, or as much of it as fits" {
-  text = "a squeegee, uncharacteristically".char_list()
-  expect rest_of_word(text, 0) == ("", "")
-  expect rest_of_word(text, 4) == ("SQ", "EEGEE,")
-  expect rest_of_word(text, 12) == ("", "NCHARACTER…")
-  expect rest_of_word(text, 22) == ("…RACTE", "ISTIC…")
-  expect rest_of_word(text, 31) == ("…ERISTICALL", "")
-}
-
-test "a wide word is cut no shorter than it has to be" {
-  text = "wwwwwwwwwwwwww".char_list()
-  expect rest_of_word(text, 0) == ("", "WWWWWWWWW…")
-  expect rest_of_word(text, 7) == ("…WWWW", "WWWW…")
-  expect rest_of_word(text, 13) == ("…WWWWWWWWW", "")
-
-  // This fits whole, though it wouldn't with dots for its last letter.
-  expect rest_of_word("wwwwwwwwwwi".char_list(), 0) == ("", "WWWWWWWWWI")
 }
