@@ -6,6 +6,7 @@ import ./chart
 import ./duet { Panel }
 import ./notation { Script, Tempo }
 import ./palette { ink }
+import ./progress
 
 const columns = 4
 const gap = 12
@@ -27,10 +28,10 @@ pub fn draw<E>(script: Script, panels: [Panel], add: fn([u8]) fails E) {
   add(heading(script.title else "Both Sides of the Glass", script.tempo, height).xml())
   add(placed("briefing", margin, intro_top, intro.drawing).xml())
 
-  for at, each in cartoon.from_panels(panels) {
+  for at, snapshot in progress.from_panels(panels) {
     x = margin + at % columns * (cartoon.width + gap)
     y = grid_top + at / columns * (cartoon.height + gap)
-    add(placed("panel", x, y, each.draw(script)).xml())
+    add(placed("panel", x, y, cartoon.draw(snapshot, script)).xml())
   }
 
   add(footer(panels, footer_top).xml())

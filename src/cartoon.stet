@@ -2,81 +2,18 @@
 import markup
 import ./caption
 import ./duet { Panel }
-import ./figure { Figure, Percent }
+import ./figure { Figure }
 import ./font
 import ./glass { Side }
 import ./notation { Script, ticks_per_beat }
 import ./palette { ink, pale_ink }
+import ./progress { Snapshot }
 
 pub const width = 380
 pub const height = 276
 
 // This leaves two pixels at each side of a cleaner's half.
 pub const max_caption_width = width / 2 - 4
-
-// A panel, and what its drawing needs to know of the ones before.
-pub data Cartoon {
-  number: Int,
-  panel: Panel,
-  previous: Panel?,
-  points_so_far: [Int; 2],  // Inside and outside, including this panel's.
-  blush: Percent,
-}
-
-// A chime does as much for the complexion as two beats of each other's company.
-const warmth_per_chime = 2 * ticks_per_beat
-
-pub fn from_panels(panels: [Panel]) -> List<Cartoon> {
-  claim result.size == panels.size
-  claim every at, cartoon in result {
-    cartoon.number == at + 1
-      and cartoon.panel == panels[at]
-      and cartoon.previous == if at == 0 { none } else { panels[at - 1] }
-  }
-
-  // The tally is each cleaner's own points so far, so the last one is the final total.
-  claim every at, cartoon in result {
-    cartoon.points_so_far[0] == duet.total_points(panels[..=at], :inside)
-      and cartoon.points_so_far[1] == duet.total_points(panels[..=at], :outside)
-  }
-
-  // The blush never fades, and is full at the end.
-  claim every at in 1..result.size { result[at - 1].blush <= result[at].blush }
-  claim if result.last() is some(last) { last.blush == 100 }
-
-  all_warmth = panels.sum(warmth)
-  var cartoons = List<Cartoon>(), warmth_so_far = 0, points_so_far = [0, 0]
-  for at, panel in panels {
-    invariant warmth_so_far == panels[..at].sum(warmth)
-    invariant points_so_far[0] == duet.total_points(panels[..at], :inside)
-    invariant points_so_far[1] == duet.total_points(panels[..at], :outside)
-    invariant every later in 1..cartoons.size { cartoons[later - 1].blush <= cartoons[later].blush }
-    invariant every done, cartoon in cartoons {
-      cartoon.points_so_far[0] == duet.total_points(panels[..=done], :inside)
-        and cartoon.points_so_far[1] == duet.total_points(panels[..=done], :outside)
-    }
-
-    invariant if cartoons.last() is some(last) { last.blush == 100 * warmth_so_far / all_warmth }
-
-    warmth_so_far += warmth(panel)
-    points_so_far[0] += panel.points(:inside)
-    points_so_far[1] += panel.points(:outside)
-    blush = 100 * warmth_so_far / all_warmth
-    cartoons.push(Cartoon {
-      number: at + 1,
-      panel,
-      previous: panels.get(at - 1),
-      points_so_far,
-      blush,
-    })
-  }
-
-  cartoons
-}
-
-fn warmth(panel: Panel) -> Int {
-  panel.end - panel.start + warmth_per_chime * panel.meetings().size
-}
 
 // Each half shows a cleaner as the other one sees them, so the inside one has the room behind.
 pub const backdrop: Html = """
@@ -95,11 +32,11 @@ pub const backdrop: Html = """
   </g>
   """
 
-pub fn Cartoon.draw(self, script: Script) -> Html {
-  halves = Side.all.map(side => @half(side, script))
-  beats = "beat {beat_at(@panel.start)} to {beat_at(@panel.end)}"
-  tally = "{@points_so_far[0]} : {@points_so_far[1]}"
-  layout = if @panel.meetings().is_empty() {
+pub fn draw(snapshot: Snapshot, script: Script) -> Html {
+  halves = Side.all.map(side => half(snapshot, side, script))
+  beats = "beat {beat_at(snapshot.panel.start)} to {beat_at(snapshot.panel.end)}"
+  tally = "{snapshot.tally.inside} : {snapshot.tally.outside}"
+  layout = if snapshot.panel.meetings().is_empty() {
     usual_layout
   } else {
     layout_with_banner(beats, tally)
@@ -108,10 +45,10 @@ pub fn Cartoon.draw(self, script: Script) -> Html {
   """
     <use href="#backdrop"/>
     <path d="M0 10Q0 0 10 0H50V34H0Z" fill="{ink}"/>
-    <text class="number" x="25" y="24" font-size="{if @number < 1000 { 19 } else { 12 }}" font-weight="bold" fill="#fff">{@number}</text>
+    <text class="number" x="25" y="24" font-size="{if snapshot.number < 1000 { 19 } else { 12 }}" font-weight="bold" fill="#fff">{snapshot.number}</text>
     <text class="beat" x="{beats_left}" y="22" font-size="{layout.font_size}" text-anchor="start" fill="{pale_ink}">{beats}</text>
-    {@banner(layout)}
-    <text class="tally" x="{tally_right}" y="23" font-size="{layout.tally_size}" font-weight="bold" text-anchor="end" fill="{pale_ink}"><tspan fill="{figure.blade_color(:inside)}">{@points_so_far[0]}</tspan> : <tspan fill="{figure.blade_color(:outside)}">{@points_so_far[1]}</tspan></text>
+    {banner(snapshot.panel, layout)}
+    <text class="tally" x="{tally_right}" y="23" font-size="{layout.tally_size}" font-weight="bold" text-anchor="end" fill="{pale_ink}"><tspan fill="{figure.blade_color(:inside)}">{snapshot.tally.inside}</tspan> : <tspan fill="{figure.blade_color(:outside)}">{snapshot.tally.outside}</tspan></text>
     {halves}
     """
 }
@@ -171,10 +108,10 @@ fn space_between(beats: Str, beats_size: Int, tally: Str, tally_size: Int) -> (I
   )
 }
 
-fn Cartoon.banner(self, layout: Layout) -> Html {
-  if @panel.meetings().is_empty() { return "" }
-  words = if Side.all.first_where(side => @panel.points(side) > 0) is some(side) {
-    "{side.name.upper_ascii()} +{@panel.points(side)}"
+fn banner(panel: Panel, layout: Layout) -> Html {
+  if panel.meetings().is_empty() { return "" }
+  words = if Side.all.first_where(side => panel.points(side) > 0) is some(side) {
+    "{side.name.upper_ascii()} +{panel.points(side)}"
   } else {
     "DEAD HEAT"
   }
@@ -185,17 +122,17 @@ fn Cartoon.banner(self, layout: Layout) -> Html {
     """
 }
 
-fn Cartoon.half(self, side: Side, script: Script) -> Html {
+fn half(snapshot: Snapshot, side: Side, script: Script) -> Html {
   cleaner = Figure {
     side,
-    letter: @panel.stroke(side)?.letter,
-    came_from: @previous?.stroke(side)?.letter,
-    partner: @panel.stroke(side.other())?.letter,
-    meetings: @panel.meetings(),
-    blush: @blush,
+    letter: snapshot.panel.stroke(side)?.letter,
+    came_from: snapshot.previous?.stroke(side)?.letter,
+    partner: snapshot.panel.stroke(side.other())?.letter,
+    meetings: snapshot.panel.meetings(),
+    blush: snapshot.blush,
   }
 
-  words: Html = if @panel.stroke(side) is some(stroke) {
+  words: Html = if snapshot.panel.stroke(side) is some(stroke) {
     caption.draw(side, stroke, script, max_caption_width)
   } else {
     ""

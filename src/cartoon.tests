@@ -1,22 +1,13 @@
-import ./banter { Turn, panels_of }
+import ./banter { panels_of }
 import ./onlooker
+import ./progress { Tally, from_panels }
 import ./sound
 import ./svg { Element }
 import ./timing { Stroke }
 
-test "the figures only get pinker, and end fully pink" (turns: List<Turn>) {
-  blushes = from_panels(panels_of(banter.script_of(turns))).map(cartoon => cartoon.blush)
-  expect blushes.is_sorted()
-  expect blushes[0] < 100 and blushes.last() == 100
-}
-
-test "a chime brings the blush on faster" {
-  expect from_panels(panels_of("in: /u\nout: u")).map(cartoon => cartoon.blush) == [9, 90, 100]
-}
-
 test "a panel shows its number, its beats, its stars and the points" {
   source = "in: /um\nout: us"
-  drawing = from_panels(panels_of(source))[3].draw(notation.parse(source)).xml()
+  drawing = draw(from_panels(panels_of(source))[3], notation.parse(source)).xml()
   for words in [">4<", ">beat 2½ to 3<", ">OUTSIDE +2<", ">M<", ">S<", ">E4 + C5<"] {
     expect drawing.contains(words)
   }
@@ -24,8 +15,8 @@ test "a panel shows its number, its beats, its stars and the points" {
   expect drawing.count("class=\"chime\"") == 4
 }
 
-fn read_back(cartoon: Cartoon, script: Script) -> Element {
-  svg.read("<g>{cartoon.draw(script).xml()}</g>")
+fn read_back(snapshot: Snapshot, script: Script) -> Element {
+  svg.read("<g>{draw(snapshot, script).xml()}</g>")
 }
 
 test "a four-digit tally stands apart from the banner" {
@@ -50,14 +41,14 @@ const scores = [0, 10, 100, 1000, 10_000, 2 * most_ticks]
 fn with_each_header(check: fn(Element)) {
   script = notation.parse("in: u")
   ticks = beat_numbers.flat_map(beat => [2 * beat - 2, 2 * beat - 1]) + [most_ticks - 1, most_ticks]
-  tallies = scores.map(score => [0, score]) + scores.map(score => [2 * most_ticks, score])
+  tallies = [0, 2 * most_ticks].flat_map(inside => scores.map(outside => Tally { inside, outside }))
   (inside, outside) = each((some(1), some(0)), (some(0), some(1)), (some(0), some(0)), (none, none))
   for at, start in ticks {
     for end in ticks[at + 1..] {
       panel = Panel { start, end, inside: u_from(inside), outside: u_from(outside) }
-      for points_so_far in tallies {
-        cartoon = Cartoon { number: start + 1, panel, previous: none, points_so_far, blush: 0 }
-        check(read_back(cartoon, script))
+      for tally in tallies {
+        snapshot = Snapshot { number: start + 1, panel, previous: none, tally, blush: 0 }
+        check(read_back(snapshot, script))
       }
     }
   }
