@@ -7,8 +7,8 @@ pub type Draft {
   last_spoken: Size,  // The row that has the script's last line.
 }
 
-// A cue in the last line. Its / goes before the character `slash_at` of the line's words, unless
-// it's been written already.
+// A cue in the last line. Its / goes before the character `slash_at` of the line's row, counted
+// from 0, unless it's been written already.
 pub data Opening { cue: Cue, slash_at: Size? }
 
 pub fn parse_draft(source: Str) -> Draft {
@@ -20,27 +20,27 @@ pub fn parse_draft(source: Str) -> Draft {
 
   rows = rows_of(source)
   (script, _) = read_rows(rows)
-  last_spoken = rows.find_last_where(has_speaker) else panic("a script has a line")
+  last_spoken =
+    rows.find_last_where(row => kind_of(row) is :spoken(_, _)) else panic("a script has a line")
   Draft { script, rows: rows.map(row => copy row), last_spoken }
 }
-
-fn has_speaker(row: Str) -> Bool { row.cut(':').0.trim().lower_ascii() is "in" | "out" }
 
 pub fn Draft.last_line(self) -> read Line { @script.lines[@script.lines.size - 1] }
 
 // The last line's own /, or else every place where one could go, from left to right.
 pub fn Draft.openings(self) -> List<Opening> {
-  words = chars_after(@rows[@last_spoken], ':')
-  if words.has('/') { return [Opening { cue: @last_line().cue, slash_at: none }] }
+  :spoken(_, words) = kind_of(@rows[@last_spoken]) else panic("that row has the last line")
+  if words.text.has('/') { return [Opening { cue: @last_line().cue, slash_at: none }] }
 
   openings_in(words) catch _ { panic("the line has been read once already") }
 }
 
-fn openings_in(words: [Char]) -> List<Opening> {
+fn openings_in(words: Words) -> List<Opening> {
   var reader = LineReader {}, openings = List<Opening>()
-  for at, char in words {
-    if reader.cue_before(char) is some(cue) { openings.push(Opening { cue, slash_at: at }) }
-    reader.read(char, Place { line: 1, column: at + 1 })
+  for offset, char in words.text.char_list() {
+    column = words.column + offset
+    if reader.cue_before(char) is some(cue) { openings.push(Opening { cue, slash_at: column - 1 }) }
+    reader.read(char, Place { line: 1, column })
   }
 
   openings
@@ -59,9 +59,9 @@ fn LineReader.cue_before(self, next: Char) -> Cue? {
 pub fn Draft.cued_row(self, opening: Opening) -> Text {
   row = @rows[@last_spoken]
   slash_at = opening.slash_at else return row
-  var words = chars_after(row, ':')
-  words.insert(slash_at, '/')
-  "{row.cut(':').0}:{Text.from_chars(words)}"
+  var chars = row.char_list()
+  chars.insert(slash_at, '/')
+  Text.from_chars(chars)
 }
 
 // The partner's line that has these words.

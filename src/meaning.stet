@@ -142,7 +142,8 @@ spec fn speaker_of(row: Str) -> Side {
 
 spec fn words_of(row: Str) -> [Char] { chars_after(row, ':') }
 
-// This is ordinary code, since only that can make a list of characters.
+// This is ordinary code, since only that can make a list of characters. It's for these rules alone.
+// If the program called it too, a slip here would change the code and its rule alike.
 fn chars_after(row: Str, mark: Ascii) -> List<Char> { (row.cut(mark).1 else "").char_list() }
 
 spec fn are_lines_for(lines: [Line], spoken: [Str]) -> Bool {

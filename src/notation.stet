@@ -1,5 +1,5 @@
 // Reads a script. README.md describes the notation.
-part draft, meaning
+part draft, meaning, rows
 
 import ./glass { Side }
 import ./semaphore { Letter }
@@ -110,39 +110,29 @@ fn read_rows(rows: [Str]) -> (Script, Place?) {
     proof no_later_row_mends_a_mistake(rows, index + 1)
 
     start = Place { line: index + 1, column: 1 }
-    if is_ignored(row) {
-      refuse_line_break(row, '#', start)
-      continue
-    }
-
-    (label, some(words)) = row.cut(':') else fail start.mistake(:no_speaker)
-    words_column = label.char_count() + 2
-
-    side: Side = match label.trim().lower_ascii() {
-      "in" => :inside
-      "out" => :outside
-      "title" => {
+    match kind_of(row) {
+      :ignored => refuse_line_break(row, '#', start)
+      :title(words) => {
         if script.title is not none { fail start.mistake(:second_title) }
         refuse_line_break(row, ':', start)
-        script.title = words.trim()
-        continue
+        script.title = words.text.trim()
       }
-      "tempo" => {
+      :tempo(words) => {
         if has_tempo { fail start.mistake(:second_tempo) }
-        script.tempo = read_tempo(words, Place { ..start, column: words_column })
+        script.tempo = read_tempo(words.text, Place { ..start, column: words.column })
         has_tempo = true
-        continue
       }
-      else => fail start.mistake(:no_speaker)
-    }
+      :spoken(side, words) => {
+        if open_cut is some(cut) and script.lines.last()?.side == side {
+          fail cut.mistake(:nobody_cuts_in)
+        }
 
-    if open_cut is some(cut) and script.lines.last()?.side == side {
-      fail cut.mistake(:nobody_cuts_in)
+        (line, cut) = read_line(side, words.text.char_list(), start, words.column)
+        open_cut = cut
+        script.lines.push(line)
+      }
+      :unknown => fail start.mistake(:no_speaker)
     }
-
-    (line, cut) = read_line(side, words.char_list(), start, words_column)
-    open_cut = cut
-    script.lines.push(line)
   }
 
   if script.lines.is_empty() { fail Mistake { line: 1, column: 1, problem: :no_lines } }
@@ -163,50 +153,10 @@ fn read_tempo(words: Str, start: Place) -> Tempo {
   fail Place { ..start, column: start.column + words.skip(0, gaps) }.mistake(:bad_tempo)
 }
 
-pub fn is_ignored(row: Str) -> Bool { row.is_blank() or row.trim().starts_with("#") }
-
-// These don't end a line, though some editors show them as if they did.
-fn is_unusual_break(char: Char) -> Bool {
-  char is '\u{b}' | '\u{c}' | '\u{85}' | '\u{2028}' | '\u{2029}'
-}
-
-// The column of the first unusual line break after the row's first `mark`.
-pub fn line_break_after(row: Str, mark: Ascii) -> Int? {
-  claim (result is not none) == breaks_after(row, mark)
-
-  (before, some(after)) = row.cut(mark) else return none
-  offset = try after.char_list().find_where(is_unusual_break)
-  before.char_count() + 2 + offset
-}
-
 fn refuse_line_break(row: Str, mark: Ascii, start: Place) {
   if line_break_after(row, mark) is some(column) {
     fail Place { ..start, column }.mistake(:line_break)
   }
-}
-
-// A line ends in LF, CR LF or a lone CR.
-pub fn rows_of(source: Str) -> List<Str> {
-  // No line is hidden inside another, where a comment or a title would swallow it.
-  claim every row in result { not row.has('\r') and not row.has('\n') }
-
-  var rows = List<Str>()
-  for line in source.trim_prefix("\u{feff}").lines() {
-    // `lines` leaves no LF in a line, and the split below leaves no CR in a row.
-    invariant every row in rows { not row.has('\r') and not row.has('\n') }
-
-    for row in line.split('\r') {
-      // The prover doesn't always find this one by itself.
-      invariant every done in rows { not done.has('\r') and not done.has('\n') }
-
-      rows.push(row)
-    }
-  }
-
-  // A CR at the very end closes the last line, and doesn't begin another.
-  if source.ends_with("\r") { _ = rows.pop() }
-
-  rows
 }
 
 // The signs of a line that has these words, or none if a script would refuse them.

@@ -174,10 +174,11 @@ test "each line that an editor could show is signalled, or the script is refused
   for first in shown {
     for second in shown {
       rows = [first, second, "out: oh", "in: hi"]
+      spoken = rows.filter(row => row.starts_with("in:") or row.starts_with("out:"))
       for one in banter.line_breaks {
         for other in banter.line_breaks {
           script = parse("{rows[0]}{one}{rows[1]}{other}{rows[2]}\n{rows[3]}") catch _ { continue }
-          expect script.lines == parse(rows.filter(has_speaker).join("\n")).lines
+          expect script.lines == parse(spoken.join("\n")).lines
         }
       }
     }

@@ -11,10 +11,15 @@ pub fn read(bytes: [u8]) -> WordList {
   source = bytes.utf8_lossy()
   var list = WordList {}
   for index, row in notation.rows_of(source) {
-    // A comment that could hide an entry is left to be skipped, since # has no sign.
-    if notation.is_ignored(row) and notation.line_break_after(row, '#') is none { continue }
     entry = row.trim()
-    if is_usable(entry) { list.entries.push(entry) } else { list.skipped.push(index + 1) }
+    match notation.kind_of(row) {
+      // An unusual line break could hide an entry in a comment, so that comment is reported.
+      :ignored if notation.line_break_after(row, '#') is not none => list.skipped.push(index + 1)
+      :ignored => {}
+      // A list has no labels, so a row such as `in: a` is an entry like any other.
+      _ if is_usable(entry) => list.entries.push(entry)
+      else => list.skipped.push(index + 1)
+    }
   }
 
   list
