@@ -49,10 +49,7 @@ fn openings_in(words: Words) -> List<Opening> {
 // What a / would cue, if the next character is a letter or a ~ that holds one.
 fn LineReader.cue_before(self, next: Char) -> Cue? {
   if Letter.from_char(next) is not none { return Cue { sign: @signs.size } }
-  if next != '~' or not @is_in_word() { return none }
-
-  held = @signs.size - 1
-  Cue { sign: held, offset: @signs[held].length }
+  if next == '~' and @is_in_word() { @cue_in_hold() } else { none }
 }
 
 // The last line as it was written, with the opening's / in it.

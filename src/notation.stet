@@ -254,15 +254,19 @@ fn LineReader.read(edit self, char: Char, place: Place) {
   }
 }
 
-fn LineReader.hold(edit self, ticks: Length) {
+// The moment at which one more ~ would begin, in the letter that was read last.
+fn LineReader.cue_in_hold(self) -> Cue {
   held = @signs.size - 1
+  Cue { sign: held, offset: @signs[held].length }
+}
+
+fn LineReader.hold(edit self, ticks: Length) {
+  here = @cue_in_hold()
 
   // A / that's still waiting for the next letter cues this part of the hold instead.
-  if edit @cut is some(cut) and cut.cue.sign > held {
-    cut.cue = Cue { sign: held, offset: @signs[held].length }
-  }
+  if edit @cut is some(cut) and cut.cue.sign > here.sign { cut.cue = here }
 
-  @signs[held].length += ticks
+  @signs[here.sign].length += ticks
 }
 
 fn LineReader.finish(take self, side: Side, start: Place) -> Line {
