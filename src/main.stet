@@ -43,7 +43,7 @@ Reply is cli.Cli {
 }
 
 // Each case holds the message for the user.
-type Failure = mistake(Text) | cannot_read(Text) | cannot_write(Text)
+type Failure = mistake(Text) | wrong_option(Text) | cannot_read(Text) | cannot_write(Text)
 
 // This leads to the script's file after `play - < FILE`.
 const standard_input: Path = "/dev/stdin"
@@ -64,13 +64,12 @@ fn read_file(file: cli.FileOrDash) -> List<u8> {
   io.reader_or_stdin(file.path()).read_all() catch e { fail Failure.cannot_read("{e}") }
 }
 
-fn refusal(file: cli.FileOrDash, mistake: notation.Mistake) -> Failure {
-  :mistake("{file.text()}:{mistake.line}:{mistake.column}: {mistake.problem.message}")
-}
-
-fn read_script(file: cli.FileOrDash) -> notation.Script {
+// Refuses a script that isn't UTF-8, or that `parse` finds a mistake in, and gives the place.
+fn read_script<T: Owned>(file: cli.FileOrDash, parse: fn(Str) -> T fails notation.Mistake) -> T {
   bytes = read_file(file)
-  notation.parse(notation.decode(bytes)) catch e { fail refusal(file, e) }
+  parse(notation.decode(bytes)) catch mistake {
+    fail Failure.mistake("{file.text()}:{mistake.line}:{mistake.column}: {mistake.problem.message}")
+  }
 }
 
 fn play(file: cli.FileOrDash, out: cli.File?) {
@@ -79,7 +78,7 @@ fn play(file: cli.FileOrDash, out: cli.File?) {
     notation.parse returned _ and script_path == (file.path() else standard_input)
   }
 
-  script = read_script(file)
+  script = read_script(file, notation.parse)
   panels = duet.cut_into_panels(timing.schedule(script))
   if out is some(folder) {
     script_path = file.path() else standard_input
@@ -175,11 +174,10 @@ fn suggest(file: cli.FileOrDash, options: Reply) {
   claim never uses files except [files.read]
 
   if file.path() is none and options.words is some(words) and words.path() is none {
-    fail Failure.cannot_read("the script and --words can't both be standard input")
+    fail Failure.wrong_option("the script and --words can't both be standard input")
   }
 
-  bytes = read_file(file)
-  draft = notation.parse_draft(notation.decode(bytes)) catch e { fail refusal(file, e) }
+  draft = read_script(file, notation.parse_draft)
   entries = read_entries(options.words)
   suggestions = reply.suggest(draft, entries, if options.mirrors { :mirrors } else { :points })
   if options.chosen is some(number) {
@@ -225,7 +223,7 @@ fn main() -> u8 {
   run(command) catch failure {
     return match failure {
       :mistake(message) => report(1, message)
-      :cannot_read(message) => report(2, message)
+      :wrong_option(message) | :cannot_read(message) => report(2, message)
       :cannot_write(message) => report(3, message)
     }
   }
