@@ -1,4 +1,6 @@
 // The command line. Only this module reads or writes anything.
+part saving
+
 import cli
 import file_changes { Writer, save_by_writer }
 import file_details
@@ -48,8 +50,6 @@ type Failure = mistake(Text) | wrong_option(Text) | cannot_read(Text) | cannot_w
 // This leads to the script's file after `play - < FILE`.
 const standard_input: Path = "/dev/stdin"
 
-const one_file_for_both = "duet.wav and score.svg lead to the same file. Remove the link"
-
 // Only `save` changes any file, and only `play` calls it.
 claim never uses files except [files.read, save]
 claim never uses save except [play]
@@ -86,76 +86,6 @@ fn play(file: cli.FileOrDash, out: cli.File?) {
   }
 
   print(chart.draw(panels))
-}
-
-fn save(script: notation.Script, panels: [duet.Panel], folder: cli.File, script_path: Path) {
-  // A file is only ever replaced whole or removed, and never if it's the script.
-  claim never uses files except [
-    files.read,
-    io.make_folders,
-    io.lock,
-    io.remove,
-    save_by_writer,
-    Writer.add,
-    Writer.sync,
-  ]
-  claim before save_by_writer(path, _, _) { io.is_same_file(script_path, path) returned false }
-  claim before io.remove(path, _) { io.is_same_file(script_path, path) returned false }
-
-  // Runs take turns in a folder, so that its duet and its score come from the same one.
-  claim before save_by_writer(_, _, _) {
-    any io.lock(locked, _, is_shared) returned _ { locked == folder.path() and not is_shared }
-  }
-
-  claim before io.remove(_, _) {
-    any io.lock(locked, _, is_shared) returned _ { locked == folder.path() and not is_shared }
-  }
-
-  // A duet that's too long touches nothing.
-  claim before io.make_folders(_, _) { sound.header returned _ }
-  claim before io.lock(_, _, _) { io.make_folders returned _ }
-  claim before save_by_writer(_, _, _) { sound.header returned _ }
-
-  // These begin with the Setting, since a Path that ends in /. would mark the name after it as
-  // data, and a link with such a name can't be resolved.
-  wav = destination("{folder.setting()}/duet.wav")
-  svg = destination("{folder.setting()}/score.svg")
-  if io.is_same_file(script_path, wav) or io.is_same_file(script_path, svg) {
-    fail Failure.mistake("saving in that folder would overwrite the script")
-  }
-
-  header = sound.header(duet.length(panels), script.tempo) catch _ {
-    fail Failure.mistake("the duet is too long for a WAV file, which holds 6 hours and 45 minutes")
-  }
-
-  io.make_folders(folder.path())
-  _lock = io.lock(folder.path())
-  if io.is_same_file(wav, svg) { fail Failure.cannot_write(one_file_for_both) }
-
-  // Each file takes its place as its block ends, so the duet goes first and the score last. The old
-  // score has to be gone by then, but it stays until both new files are safely on the disk.
-  save_by_writer(svg, picture => {
-    card.draw(script, panels, bytes => picture.add(bytes))
-    picture.sync()
-    save_by_writer(wav, recording => {
-      recording.add(header)
-      sound.play(panels, script.tempo, bytes => recording.add(bytes))
-      recording.sync()
-      io.remove(svg)
-    })
-
-    // Links to a file that was missing can only be compared now that the duet has made it.
-    if io.is_same_file(wav, svg) {
-      io.remove(wav)
-      fail Failure.cannot_write(one_file_for_both)
-    }
-  })
-}
-
-// An output that's a link stays one, and is saved where it leads. The limits in package.stet keep
-// that inside the folder.
-fn destination(path: Path) -> Path {
-  if io.stat_no_follow(path)?.kind == :link { file_details.resolve_link(path) } else { path }
 }
 
 fn mirror(words: [Text]) {
