@@ -14,8 +14,9 @@ pub spec fn Gain.exact(self) -> ExactGain {
   ExactGain { wins: @wins, gives: @gives, chimes: @chimes, mirrors: @mirrors }
 }
 
-// This is the same count over every pair of letters that a duet's totals are proved to equal.
-pub spec fn due(partner: [Stroke], reply: [Stroke], delay: Int) -> ExactGain {
+// What a forecast has to come to. This is the same count over every pair of letters that a duet's
+// totals are proved to equal.
+pub spec fn true_gain(partner: [Stroke], reply: [Stroke], delay: Int) -> ExactGain {
   ExactGain {
     wins: earned(partner, reply, :points(:outside), delay),
     gives: earned(partner, reply, :points(:inside), delay),
@@ -48,7 +49,7 @@ fn count_meetings(one: Letter, other: Letter) -> Size {
 // The reply's strokes all come `delay` ticks later than they say.
 pub fn forecast(partner: [Stroke], reply: [Stroke], delay: Size) -> Gain {
   proved require in_order(partner) and in_order(reply)
-  claim result.exact() == due(partner, reply, delay)
+  claim result.exact() == true_gain(partner, reply, delay)
 
   var gain = Gain {}, partner_done = 0, reply_done = 0
   while partner.get(partner_done) is some(theirs) and reply.get(reply_done) is some(own) {
@@ -86,7 +87,7 @@ pub proof fn nothing_from_missed_strokes(
 ) {
   require in_order(partner), in_order(reply)
   require 0 <= missed <= partner.size and every stroke in partner[..missed] { stroke.end <= delay }
-  claim due(partner[missed..], reply, delay) == due(partner, reply, delay)
+  claim true_gain(partner[missed..], reply, delay) == true_gain(partner, reply, delay)
 
   if missed > 0 {
     nothing_from_missed_strokes(partner, missed - 1, reply, delay)
@@ -104,7 +105,7 @@ pub proof fn no_change_in_a_hold(partner: [Stroke], reply: [Stroke], one: Size, 
   require partner.first() is some(held)
     and fits_inside(held, reply, one)
     and fits_inside(held, reply, other)
-  claim due(partner, reply, one) == due(partner, reply, other)
+  claim true_gain(partner, reply, one) == true_gain(partner, reply, other)
 
   earns_alike(partner, reply, :chimes, one, other)
   earns_alike(partner, reply, :mirrors, one, other)

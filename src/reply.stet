@@ -11,7 +11,7 @@ pub type Aim = points | mirrors
 pub data Suggestion {
   words: Text,
   letters: List<Letter>,
-  number: Size,  // Where its words come among those that are tried.
+  order_tried: Size,  // Where its words come among those that are tried, which settles a tie.
   opening: Opening,
   gain: Gain,
 }
@@ -32,7 +32,7 @@ type Target { strokes: List<Stroke>, landings: List<Landing> }
 pub fn suggest(draft: Draft, entries: [Text], aim: Aim) -> List<Suggestion> {
   target = target_in(draft)
   tried = entries.flat_map(wordings)
-  found = parallel.filled_by(tried.size, number => best_try(target, tried[number], number, aim))
+  found = parallel.filled_by(tried.size, at => best_try(target, tried[at], at, aim))
   rank_by_spelling(found, aim)
 }
 
@@ -77,16 +77,25 @@ fn wordings(entry: Text) -> List<Text> {
   if entry.has('(') { [entry] } else { [entry, "({entry})"] }
 }
 
-// The lower of two ranks is the better.
-fn Suggestion.rank(self, aim: Aim) -> ((Int, Int, Int), Int, Int) {
-  (rank_of(@gain, aim), @letters.size, @number)
+// Ranks are compared a field at a time, and the lower is the better.
+data Rank { gain: GainRank, letter_count: Int, order_tried: Int }
+
+// These counts are negated, since more of each is better. The aim is the lead in points or the
+// mirrors, and the runner-up is the other of those two.
+data GainRank { aim: Int, runner_up: Int, chimes: Int }
+
+Rank is Ordered
+GainRank is Ordered
+
+fn Suggestion.rank(self, aim: Aim) -> Rank {
+  Rank { gain: rank_of(@gain, aim), letter_count: @letters.size, order_tried: @order_tried }
 }
 
-fn rank_of(gain: Gain, aim: Aim) -> (Int, Int, Int) {
+fn rank_of(gain: Gain, aim: Aim) -> GainRank {
   lead = gain.wins - gain.gives
   match aim {
-    :points => (-lead, -gain.mirrors, -gain.chimes)
-    :mirrors => (-gain.mirrors, -lead, -gain.chimes)
+    :points => GainRank { aim: -lead, runner_up: -gain.mirrors, chimes: -gain.chimes }
+    :mirrors => GainRank { aim: -gain.mirrors, runner_up: -lead, chimes: -gain.chimes }
   }
 }
 
@@ -102,22 +111,25 @@ fn target_in(draft: Draft) -> Target {
   Target { strokes, landings }
 }
 
-fn best_try(target: Target, words: Str, number: Size, aim: Aim) -> Suggestion? {
+fn best_try(target: Target, words: Str, order_tried: Size, aim: Aim) -> Suggestion? {
   signs = notation.signs_of(words) else panic("a word list has only usable entries")
   (at, gain) = try best_landing(target, timing.solo(signs), aim)
   letters = signs.map(sign => sign.letter)
-  Suggestion { words, letters, number, opening: target.landings[at].opening, gain }
+  Suggestion { words, letters, order_tried, opening: target.landings[at].opening, gain }
 }
 
-spec fn Target.due(self, at: Int, reply: Part) -> ExactGain {
-  landing = @landings.get(at) else return duet.due([], [], 0)
-  duet.due(@strokes, reply.strokes, landing.start)
+// What the reply would gain at one of the landings, against the whole line.
+spec fn Target.true_gain_at(self, at: Int, reply: Part) -> ExactGain {
+  landing = @landings.get(at) else return duet.true_gain([], [], 0)
+  duet.true_gain(@strokes, reply.strokes, landing.start)
 }
 
 // Whether the reply begins at the same tick, or fits inside one held letter, both here and at the
 // landing before.
 fn Target.repeats_last_landing(self, at: Size, reply: Part) -> Bool {
-  claim if result { at > 0 and @due(at, reply) == @due(at - 1, reply) }
+  claim if result {
+    at > 0 and @true_gain_at(at, reply) == @true_gain_at(at - 1, reply)
+  }
 
   before = @landings.get(at - 1) else return false
   landing = @landings[at]
@@ -138,21 +150,25 @@ fn Target.repeats_last_landing(self, at: Size, reply: Part) -> Bool {
 
 fn best_landing(target: Target, reply: Part, aim: Aim) -> (Size, Gain)? {
   claim if result is some((at, gain)) {
-    at < target.landings.size and gain.exact() == target.due(at, reply) and gain.chimes != 0
+    at < target.landings.size
+      and gain.exact() == target.true_gain_at(at, reply)
+      and gain.chimes != 0
   }
 
   // No landing that chimes does better, and no earlier one does as well.
   claim every other in 0..target.landings.size {
-    is_settled(result, other, target.due(other, reply), aim)
+    cannot_improve_on(result, other, target.true_gain_at(other, reply), aim)
   }
 
   var best: (Size, Gain)? = none
   for at, landing in target.landings {
     invariant if best is some((found, gain)) {
-      found < at and gain.exact() == target.due(found, reply) and gain.chimes != 0
+      found < at and gain.exact() == target.true_gain_at(found, reply) and gain.chimes != 0
     }
 
-    invariant every other in 0..at { is_settled(best, other, target.due(other, reply), aim) }
+    invariant every other in 0..at {
+      cannot_improve_on(best, other, target.true_gain_at(other, reply), aim)
+    }
 
     if target.repeats_last_landing(at, reply) { continue }
     proof duet.nothing_from_missed_strokes(
@@ -167,7 +183,8 @@ fn best_landing(target: Target, reply: Part, aim: Aim) -> (Size, Gain)? {
   best
 }
 
-spec fn is_settled(best: (Size, Gain)?, at: Int, gain: ExactGain, aim: Aim) -> Bool {
+// The try at landing `at` has no chime, or `best` beats it, or ties with it and lands no later.
+spec fn cannot_improve_on(best: (Size, Gain)?, at: Int, gain: ExactGain, aim: Aim) -> Bool {
   gain.chimes == 0
     or (best is some((best_at, best_gain))
       and (beats(best_gain.exact(), gain, aim)
