@@ -124,28 +124,39 @@ spec fn Target.true_gain_at(self, at: Int, reply: Part) -> ExactGain {
   duet.true_gain(@strokes, reply.strokes, landing.start)
 }
 
-// Whether the reply begins at the same tick, or fits inside one held letter, both here and at the
-// landing before.
-fn Target.repeats_last_landing(self, at: Size, reply: Part) -> Bool {
-  claim if result {
-    at > 0 and @true_gain_at(at, reply) == @true_gain_at(at - 1, reply)
+// A shortcut, only for speed. While the replier is still signalling a long line of their own, every
+// cue lands at the tick where they come free, and one forecast does for them all.
+fn Target.starts_as_before(self, at: Size) -> Bool {
+  claim every reply: Part {
+    if result { @gains_as_before(at, reply) }
   }
+
+  @landings.get(at - 1) is some(before) and before.start == @landings[at].start
+}
+
+// Another shortcut for speed. A long hold has a landing for each ~, and a reply that fits inside
+// the hold gains the same at all of them.
+fn Target.stays_inside_hold(self, at: Size, reply: Part) -> Bool {
+  claim if result { @gains_as_before(at, reply) }
 
   before = @landings.get(at - 1) else return false
   landing = @landings[at]
-  if before.start == landing.start { return true }
-
   ahead = @strokes[landing.missed..]
-  is_deep = before.missed == landing.missed
+  fits_both_times = before.missed == landing.missed
     and ahead.first() is some(held)
     and duet.fits_inside(held, reply.strokes, landing.start)
     and duet.fits_inside(held, reply.strokes, before.start)
-  if not is_deep { return false }
+  if not fits_both_times { return false }
 
   proof duet.nothing_from_missed_strokes(@strokes, landing.missed, reply.strokes, before.start)
   proof duet.nothing_from_missed_strokes(@strokes, landing.missed, reply.strokes, landing.start)
   proof duet.no_change_in_a_hold(ahead, reply.strokes, before.start, landing.start)
   true
+}
+
+// The landing before this one wins a tie, so then this one can be skipped.
+spec fn Target.gains_as_before(self, at: Int, reply: Part) -> Bool {
+  at > 0 and @true_gain_at(at, reply) == @true_gain_at(at - 1, reply)
 }
 
 fn best_landing(target: Target, reply: Part, aim: Aim) -> (Size, Gain)? {
@@ -170,7 +181,8 @@ fn best_landing(target: Target, reply: Part, aim: Aim) -> (Size, Gain)? {
       cannot_improve_on(best, other, target.true_gain_at(other, reply), aim)
     }
 
-    if target.repeats_last_landing(at, reply) { continue }
+    if target.starts_as_before(at) or target.stays_inside_hold(at, reply) { continue }
+
     proof duet.nothing_from_missed_strokes(
       target.strokes, landing.missed, reply.strokes, landing.start,
     )
