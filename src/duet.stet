@@ -4,7 +4,7 @@ part forecast, scoring
 
 import ./glass { Side, Spot }
 import ./semaphore { Direction, Letter }
-import ./timing { Part, Parts, Stroke }
+import ./timing { Part, Parts, Stroke, in_order }
 
 // The ticks from `start` to just before `end`. A cleaner with no stroke is at rest.
 pub data Panel { start: Size, end: Size, inside: Stroke?, outside: Stroke? } where start < end

@@ -22,7 +22,7 @@ data Landing { opening: Opening, start: Size, missed: Size }
 
 // All that a reply can meet is the last line, since the partner's earlier ones are over by then.
 type Target { strokes: List<Stroke>, landings: List<Landing> }
-  claim duet.in_order(@strokes)
+  claim timing.in_order(@strokes)
   claim every landing in @landings {
     landing.missed <= @strokes.size
       and every stroke in @strokes[..landing.missed] { stroke.end <= landing.start }

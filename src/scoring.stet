@@ -63,12 +63,6 @@ spec fn shown_in(panel: Panel, total: Total) -> Int {
   }
 }
 
-pub spec fn in_order(strokes: [Stroke]) -> Bool {
-  every later in 0..strokes.size {
-    every earlier in 0..later { strokes[earlier].end <= strokes[later].start }
-  }
-}
-
 // Of the two strokes that come next, one that ends first can meet nothing after the other.
 proof fn set_aside_first_to_end(inside: [Stroke], outside: [Stroke], delay: Int) {
   require in_order(inside), in_order(outside)

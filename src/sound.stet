@@ -19,7 +19,6 @@ const chime_gain = 0.26
 fn frame_at(tick: Size, tempo: Tempo) -> Int {
   // Half a beat is 30 / tempo seconds. No tick is late, or a whole frame early.
   claim result * tempo <= tick * 30 * 44_100 < (result + 1) * tempo
-  claim if tempo == 140 { result == tick * 9450 }
 
   tick * frames_per_second * 60 / (tempo * ticks_per_beat)
 }

@@ -11,9 +11,13 @@ pub data Stroke { letter: Letter, start: Size, end: Size, line: Size, position: 
 // All of one cleaner's strokes.
 pub type Part { pub readonly strokes: List<Stroke> = [] }
   // A cleaner signals one letter at a time.
-  claim every later in 0..@strokes.size {
-    every earlier in 0..later { @strokes[earlier].end <= @strokes[later].start }
+  claim in_order(@strokes)
+
+pub spec fn in_order(strokes: [Stroke]) -> Bool {
+  every later in 0..strokes.size {
+    every earlier in 0..later { strokes[earlier].end <= strokes[later].start }
   }
+}
 
 pub data Parts { inside: Part, outside: Part }
 
