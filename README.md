@@ -1,16 +1,22 @@
 # Both Sides of the Glass
 
 Two window cleaners flirt in semaphore through one pane, with a squeegee in each hand. You write
-their lines. This command turns them into a WAV duet and an SVG safety card, with a chime wherever
-two blades meet. Whoever got there second takes the point.
+their lines in a script, and this program turns them into a duet that you can hear and a safety card
+that shows each pose. A squeegee is called a *blade* here. A chime rings wherever two blades meet
+through the glass, and whoever got there second takes the point.
 
-    stet build                                                  # builds tmp/main
-    tmp/main play exchanges/mud-and-suds.glass -o out/mud       # saves duet.wav and score.svg there
-    tmp/main mirror smudge                                      # lists the letters that meet these
-    tmp/main reply exchanges/cold-shoulder.glass                # suggests what to say next
+## Making a duet
 
-`play` always prints a chart, with a column for each half beat. Leave out `-o` to try a reply
-quickly, and use `-` for standard input:
+In the project's folder, build the program, and then play one of the included scripts:
+
+    stet build
+    tmp/main play exchanges/mud-and-suds.glass -o out/mud
+
+That saves the duet as out/mud/duet.wav, and the card as out/mud/score.svg, which a web browser can
+open. The build makes `tmp/main`, which calls itself `glass` in its help and its messages.
+
+`play` also prints a chart, with a column for each half beat. Leave out `-o` to try some lines
+without saving anything, and use `-` to read the script from standard input:
 
     $ printf 'in: /um\nout: us\n' | tmp/main play -
     beat     1
@@ -25,6 +31,9 @@ The exit code is 1 for a script, a word list or a `--take` that's refused, 2 for
 file that can't be read, and 3 if the output can't be written.
 
 ## Writing a script
+
+Each spoken line begins with `in:` for the cleaner who's inside, or `out:` for the one outside. A
+script may also have a title, a tempo and comments:
 
     title: Mud and Suds
     tempo: 70
@@ -68,8 +77,10 @@ The eight spots on the glass have these notes, seen from outside:
 One cleaner's right is the other's left, so repeating your partner mostly misses. To meet both
 blades, answer with the mirror image: **A G, B F, C E, H Z, I X, J P, K V, M S, O W** or **Q Y**.
 **D, N, R** and **U** mirror themselves, and nothing mirrors L or T. Many other pairs meet with one
-blade. In the chart, `i` and `o` say who scored, and `=` is a dead heat, in which both landed at
-once. That chimes and scores nothing.
+blade, and `tmp/main mirror smudge` lists the letters that meet each letter of a word.
+
+In the chart, `i` and `o` say who scored, and `=` is a dead heat, in which both landed at once. That
+chimes and scores nothing.
 
 Hurrying is a way to dodge. Unless it's held, a hurried letter has lifted before a reply that it cues
 can land. So `suds` meets `/mud` for six chimes, but `(suds)` misses `/(mud)` altogether. Holding a
@@ -94,7 +105,7 @@ inside one on the left, which is also where you hear them.
 
 ## Finding a reply
 
-    reply SCRIPT [--words FILE] [--top N] [--take N] [--mirrors]
+    tmp/main reply SCRIPT [--words FILE] [--top N] [--take N] [--mirrors]
 
 `reply` suggests what the other cleaner could say to the script's last spoken line, and where to cut
 in. It prints the best 10, or `--top N`, or else `No reply chimes.`
@@ -145,77 +156,37 @@ That rally ends there, since the last reply is over before the inside cleaner ha
 
 ## What's proved, and what's tested
 
-Proved, for every input:
-- **Scripts.** A script is accepted just when it keeps the notation's rules. Its lines then have
-  their written speakers and letters, with the lengths, pauses and cues that the marks give.
-  src/meaning.stet states those rules. A `/` changes no letter, length or pause of its own line.
-  No line has a CR or an LF inside it, and a script with an unusual line break in a comment or a
-  title is refused. The rest of reading the file as UTF-8 and splitting it into lines is only tested.
-  So are the title's words, which punctuation is allowed and shown, and the message and place for a
-  mistake.
-- **Timing.** Each cleaner signals just their own letters, in order and one at a time, for their
-  marked lengths. A line begins on its cue, or a beat after that cleaner's last one if that's later.
-- **Tempo.** The tempo that `play` reads is the written one, or else 140. Wherever its line stands,
-  the spoken lines are the same, and no tempo moves a letter to another beat. The time that's worked
-  out for each half beat is less than a sample early, and never late. The WAV header counts the right
-  number of samples for the tempo, and a duet is called too long just when they wouldn't fit in a WAV
-  file. That duet.wav then holds those samples, and plays at that speed, is only tested.
-- **Poses.** No two letters have the same pose, and every letter touches two different spots. A
-  blade lands where its arm points, with left and right swapped between the sides. Only D, N, R and
-  U touch the same spots from both.
-- **Panels.** They cover the duet with no gap or overlap, and each has just the letters that are on
-  the glass while it lasts. Two letters that overlap share exactly one panel.
-- **Points.** A panel's meetings are exactly the spots that both cleaners touch. Each is one point
-  to the later letter's cleaner, or to nobody in a dead heat. The final totals equal a count over
-  every pair of letters, from their times and their arms' directions (src/scoring.stet).
-- **What each panel is drawn from.** It has its own number, the panel just before it, each cleaner's
-  points so far, and a blush that never falls and ends at 100%.
-- **Saving.** No file or folder is changed unless the script was accepted. A file is only saved or
-  removed after the output folder has been locked, and after the system has said that it isn't the
-  script's own file. That doesn't cover a script that comes through a pipe, or a file that another
-  program moves in the meantime.
-- **Replies.** `reply` changes no file. It accepts just the scripts that `play` does, and those whose
-  only fault is that nobody cuts in at the last line's `/`. Three steps of its search are proved, and
-  the rest is only tested:
-  - Given the letters' times, a try's wins, gives, chimes and mirrors against the whole last line are
-    counted as `play` would.
-  - Of the places that were found for a `/`, a reply gets the best that chimes, and the earliest in a
-    tie.
-  - The replies are listed in order of rank. Until `--top` cuts the list, one is only left out for
-    another that spells the same letters and ranks at least as high.
+`stet prove` checks the proofs, and `stet test --scripts` runs the tests. The proofs hold for every
+input, but say nothing of a run that panics or runs out of memory.
 
-The proofs stop at those values, and say nothing of a run that panics or runs out of memory. Only
-tested:
-- That the alphabet is real semaphore, and that the notes and chimes are in tune.
-- **The picture.** Tests read the SVG of generated scripts back: each figure's pose and color, its
-  arrows, the partner's dots, the stars, the banner, the tally, the captions' letters, notes and
-  widths, and the order of the panels. Examples cover the key, the dialogue, the captions' words and
-  each cleaner's half. The arrows are tried for every pair of poses, and the pink for every step.
-  The number, beats, banner and tally are measured at every width that a saved duet can give them.
-- **The sound.** The mix is compared with a model that has one squeak for each blade's stroke and
-  one chime for each meeting, at generated tempos. A held letter sounds the same whatever the
-  partner does.
-- **That the two agree.** test/agree.py runs the built program on the exchanges, and on the alphabet
-  at five tempos. It reads the tempo from the heading and the letters from the drawn arms, and
-  measures the notes, the chimes and the end of each letter in every half beat of the WAV.
-- **The rest of the tempo.** Generated scripts print the same chart and suggestions with a tempo as
-  without. With no tempo, or 140, one script's files are checked against digests from before scripts
-  had a tempo.
-- **The rest of `reply`:** finding the places for a `/`, when a reply lands, that it can only meet
-  the last line, what makes one reply rank above another, the word list and what's printed. So it's
-  tested, and not proved, that `play` accepts every suggestion and scores it the same, and that no
-  better try is missed. The suggestions for generated scripts are compared with a model that writes
-  out and plays every try. test/reply.py times 100,000 words against a 40-letter line, after 1,000
-  earlier lines. With lines of thousands of letters, it checks that a replier who's still signalling
-  takes about as long as one who's free.
-- The chart, the wording of the verdict, and the `mirror` command.
-- That the figures turn pink gradually, and not all at once.
-- That the command passes each step's result to the next.
-- **The saved files.** A duet that's too long for a WAV file changes nothing. Two runs in one folder
-  leave a duet and a score that match. A crash or a failing disk leaves each file whole or absent.
-  It may leave a duet with no score, but never with another script's, and the old pair stays until
-  the new sound is finished. Outputs that are links to one file are refused. test/links.py saves
-  with linked scripts, folders and outputs, and checks that nothing else changes.
+These are proved:
+- **Scripts.** Once it's split into lines, a script is accepted just when it keeps the rules in
+  src/meaning.stet. It then has the speakers, letters, lengths, pauses, cues and tempo as written.
+- **Timing.** Each cleaner signals their own letters, in order, as marked and on cue, allowing for
+  the rest between lines. No tempo moves a letter to another beat, and the WAV header counts the
+  right number of samples.
+- **Points.** Each letter has its own pose, and a blade lands where its arm points. The panels cover
+  the duet with just the letters that are on the glass, and each meeting of two blades counts once,
+  for the later one or as a dead heat. The running tally is right, and the blush never falls.
+- **Saving.** Nothing is changed unless the script was accepted. A file is only replaced or removed
+  after the folder has been locked, and the system has said that it isn't the script. That doesn't
+  cover a script from a pipe, or one that another program moves meanwhile.
+- **Replies.** `reply` changes no file. Given the places for a `/` and the letters' times, it counts
+  a try as `play` would, picks the best place, and lists the best try of each spelling by rank.
 
-Checked as it runs: every sample is checked against clipping as it's made, and the limits in
-package.stet refuse any write outside the output folder.
+Everything else is only tested, including that the command passes each step's result to the next.
+These are the main parts:
+- **The text.** Tests cover decoding a file and splitting it into lines, the allowed punctuation,
+  each mistake's message and place, the chart and `mirror`.
+- **The picture and the sound.** Tests check that the alphabet is real semaphore, read the drawn
+  cards back, and compare the samples with a model. test/agree.py checks that the saved files agree
+  in every half beat.
+- **The rest of `reply`.** Finding the places, the times and a try's rank is compared with a model
+  that plays every try. So it's tested, and not proved, that `play` scores each suggestion the same
+  and that no better one is missed. test/reply.py checks its speed.
+- **The saved files.** Tests with crashes, failing disks, links and two runs at once check that each
+  file is whole or absent, and that a score is only ever beside its own duet.
+
+As the program runs, it checks every sample for clipping, and the limits in package.stet refuse any
+write outside the output folder. The tests of whole commands are in src/scenes/ and test/, and
+NOTES.md has the rules that this page leaves out.
